@@ -1,5 +1,7 @@
 // Small parcels that are worked out by hand, for the tests to share.
+import ./board { Board }
 import ./grid { Cube, Side, Square }
+import ./parcel { Parcel, Snail }
 import ./shape { Carton, Shape }
 
 pub fn square(x: Int, y: Int, z: Int, side: Side) -> Square {
@@ -16,4 +18,29 @@ pub fn carton(low: (Int, Int, Int), high: (Int, Int, Int)) -> Carton {
 // A slab of 3 by 1 by 2, with a smaller carton on its left end.
 pub fn doorstep() -> Shape {
   Shape { cartons: [carton((0, 0, 0), (2, 0, 1)), carton((0, 1, 0), (0, 1, 1))] }
+}
+
+pub fn front(x: Int, y: Int) -> Square { square(x, y, 0, :front) }
+
+// The front of a flat parcel, with snails a and b, their stamps A and B, and the address #. The
+// string is slack in the middle row alone.
+//
+//     y = 2   a . | . A
+//     y = 1   # . ) . .
+//     y = 0   b B | . .
+pub fn letter() -> Board {
+  var parcel = Parcel {
+    shape: Shape { cartons: [carton((0, 0, 0), (3, 2, 0))] },
+    address: [front(0, 1)],
+    snails: [
+      Snail { start: front(0, 2), stamp: front(3, 2) },
+      Snail { start: front(0, 0), stamp: front(1, 0) },
+    ],
+  }
+
+  for y in 0..3 {
+    parcel.string[front(1, y).edge(:right)] = if y == 1 { :slack } else { :taut }
+  }
+
+  Board.start(parcel) else panic("the letter's snails have nowhere to start")
 }

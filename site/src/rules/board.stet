@@ -1,0 +1,113 @@
+// A parcel and the trails on it. Only this file can change a trail, and the claims below hold for
+// every Board that there is, whether it's the player's or a generated solution.
+import ./grid { Square }
+import ./parcel { Parcel }
+
+// A snail is known by its position in `parcel.snails`, and sits on the last square of its trail.
+pub type Board { pub readonly parcel: Parcel, pub readonly trails: List<List<Square>> }
+  claim @trails.size == @parcel.snails.size
+  claim every snail, trail in @trails { trail.size > 0 and trail[0] == @parcel.snails[snail].start }
+  // No square holds two trails, or the same trail twice.
+  claim every a, one in @trails {
+    every b, other in @trails {
+      every i in 0..one.size {
+        every j in 0..other.size {
+          if one[i] == other[j] { a == b and i == j }
+        }
+      }
+    }
+  }
+  // Trails stay on the paper, and off the address.
+  claim every trail in @trails {
+    every square in trail {
+      @parcel.shape.has_square(square) and not @parcel.address.has(square)
+    }
+  }
+  // Each square of a trail adjoins the one before, with no taut string between them.
+  claim every trail in @trails {
+    every i in 1..trail.size { @parcel.can_cross(trail[i - 1], trail[i]) }
+  }
+
+// Why a snail won't take a step.
+pub type Refusal = already_home | too_far | taut_string | address | trail | wrong_stamp
+
+// Returns none unless each snail starts on an open square of its own.
+pub fn Board.start(take parcel: Parcel) -> Board? {
+  var trails = List<List<Square>>()
+  for snail in parcel.snails {
+    if not parcel.is_open(snail.start) or trails.any(trail => trail.has(snail.start)) {
+      return none
+    }
+
+    trails.push([snail.start])
+  }
+
+  Board { parcel, trails }
+}
+
+// The square that the snail is on.
+pub fn Board.head(self, snail: Int) -> Square { @trails[snail][@trails[snail].size - 1] }
+
+pub fn Board.is_home(self, snail: Int) -> Bool { @head(snail) == @parcel.snails[snail].stamp }
+
+pub fn Board.is_solved(self) -> Bool {
+  claim result == every i, snail in @parcel.snails { @trails[i].last() == snail.stamp }
+
+  for snail in 0..@trails.size {
+    if not @is_home(snail) { return false }
+  }
+
+  true
+}
+
+// The snail whose trail is on the square.
+pub fn Board.trail_at(self, square: Square) -> Int? {
+  @trails.find_where(trail => trail.has(square))
+}
+
+// How many open squares have no trail.
+pub fn Board.bare_count(self) -> Int {
+  @parcel.open_squares().count(square => @trail_at(square) is none)
+}
+
+pub fn Board.refusal(self, snail: Int, to: Square) -> Refusal? {
+  // A step is allowed exactly when the rules allow it.
+  claim (result is none)
+    == (not @is_home(snail)
+      and @parcel.is_open(to)
+      and @parcel.can_cross(@head(snail), to)
+      and (every trail in @trails { not trail.has(to) })
+      and (every i, other in @parcel.snails { i == snail or other.stamp != to }))
+
+  if @is_home(snail) { return :already_home }
+  heading = @parcel.shape.heading_to(@head(snail), to) else return :too_far
+  if @parcel.is_taut(@head(snail), heading) { return :taut_string }
+  if not @parcel.is_open(to) { return :address }
+  if @trail_at(to) is not none { return :trail }
+  for i, other in @parcel.snails {
+    if i != snail and other.stamp == to { return :wrong_stamp }
+  }
+
+  none
+}
+
+// Moves the snail on by one square, or else says why not.
+pub fn Board.step(edit self, snail: Int, to: Square) -> Refusal? {
+  claim result == (old self).refusal(snail, to)
+  claim @trails[snail] == old @trails[snail] + if result is none { [to] } else { [] }
+  claim every other in 0..@trails.size { other == snail or @trails[other] == old @trails[other] }
+  claim identical(@parcel, old @parcel)
+
+  if @refusal(snail, to) is some(refusal) { return refusal }
+  @trails[snail].push(to)
+  none
+}
+
+// Sends the snail back along its trail, until that has at most `size` squares.
+pub fn Board.shorten(edit self, snail: Int, size: Size) {
+  require size >= 1
+  claim every other in 0..@trails.size { other == snail or @trails[other] == old @trails[other] }
+  claim identical(@parcel, old @parcel)
+
+  @trails[snail].truncate(size)
+}

@@ -1,0 +1,43 @@
+// A wrapped parcel, with all that's on it before any snail has moved.
+import ./grid { Edge, Side, Square }
+import ./shape { Shape }
+
+pub type Tension = taut | slack
+pub data Snail { start: Square, stamp: Square }
+
+// The string runs along the edges between squares.
+pub data Parcel {
+  shape: Shape,
+  address: List<Square> = [],
+  string: Map<Edge, Tension> = Map(),
+  snails: List<Snail> = [],
+}
+
+pub fn Parcel.is_taut(self, square: Square, heading: Side) -> Bool {
+  @string.get(square.edge(heading)) == Tension.taut
+}
+
+// Whether a trail may lie on the square.
+pub fn Parcel.is_open(self, square: Square) -> Bool {
+  @shape.has_square(square) and not @address.has(square)
+}
+
+// Whether the squares adjoin, at an edge that has no taut string.
+pub spec fn Parcel.can_cross(self, from: Square, to: Square) -> Bool {
+  @shape.heading_to(from, to) is some(heading) and not @is_taut(from, heading)
+}
+
+// The open squares that a snail could crawl to from this one, if no other snail were about.
+pub fn Parcel.exits(self, from: Square) -> List<Square> {
+  headings = from.side.headings().filter(heading => not @is_taut(from, heading))
+  headings.map(heading => @shape.across(from, heading)).filter(to => @is_open(to))
+}
+
+pub fn Parcel.open_squares(self) -> List<Square> {
+  @shape.squares().filter(square => @is_open(square))
+}
+
+// The number of the snail whose stamp is on the square.
+pub fn Parcel.stamp_at(self, square: Square) -> Int? {
+  @snails.find_where(snail => snail.stamp == square)
+}
