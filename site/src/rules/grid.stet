@@ -48,6 +48,8 @@ pub fn Cube.next(self, side: Side) -> Cube {
   Cube { x: @x + side.x, y: @y + side.y, z: @z + side.z }
 }
 
+pub fn Cube.distance_toward(self, side: Side) -> Int { @x * side.x + @y * side.y + @z * side.z }
+
 // One side of one cube.
 pub data Square { cube: Cube, side: Side }
 

@@ -1,7 +1,7 @@
 // The boxes that make up a parcel, and how the squares of paper on them join.
 import ./grid { Cube, Side, Square }
 
-// A box fills the cubes from `low` to `high`, including both.
+// A carton fills the cubes from `low` to `high`, including both.
 pub data Carton { low: Cube, high: Cube }
 
 pub fn Carton.holds(self, cube: Cube) -> Bool {
@@ -71,6 +71,14 @@ pub proof fn only_one_square_adjoins(shape: Shape, from: Square, heading: Side, 
   require not shape.is_pinched(from, heading)
   require shape.has_square(other) and other.has_edge(from.edge(heading))
   claim other == from or other == shape.across(from, heading)
+}
+
+// The paper folds outward over a brink, and inward at a nook.
+pub type Fold = flat | brink | nook
+
+pub fn Shape.fold_at(self, square: Square, heading: Side) -> Fold {
+  side = @across(square, heading).side
+  if side == square.side { :flat } else if side == heading { :brink } else { :nook }
 }
 
 // The four adjoining squares, in the order of the square's headings.

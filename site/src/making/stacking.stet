@@ -1,0 +1,72 @@
+// Tapes cartons together at random.
+import random { Rng }
+import ../rules/grid { Cube, Square }
+import ../rules/shape { Carton, Shape }
+
+// A carton's three lengths, in any order.
+pub type Lengths = [Int; 3]
+
+// Two cartons are taped together over at least this many squares each way.
+const least_overlap = 2
+const tries_per_carton = 200
+
+// No parcel is longer than this.
+const line_of_sight = 16
+
+// A carton that fits nowhere is left out.
+pub fn stack(sizes: [Lengths], edit rng: Rng) -> Shape {
+  var shape = Shape { cartons: [carton_at([0, 0, 0], sizes[0])] }
+  for lengths in sizes[1..] {
+    for _ in 0..tries_per_carton {
+      base = shape.cartons[rng.below(shape.cartons.size)]
+      carton = carton_against(base, lengths, edit rng)
+      if carton.cubes().any(cube => shape.is_solid(cube)) { continue }
+      larger = Shape { cartons: shape.cartons + [carton] }
+      if larger.squares().all(square => is_easy_to_wrap(larger, square)) {
+        shape = larger
+        break
+      }
+    }
+  }
+
+  shape
+}
+
+fn carton_at(low: [Int; 3], lengths: Lengths) -> Carton {
+  [x, y, z] = low
+  Carton {
+    low: Cube { x, y, z },
+    high: Cube { x: x + lengths[0] - 1, y: y + lengths[1] - 1, z: z + lengths[2] - 1 },
+  }
+}
+
+fn carton_against(base: Carton, size: Lengths, edit rng: Rng) -> Carton {
+  var lengths = size, low = [0, 0, 0]
+  rng.shuffle(edit lengths)
+  spans = [(base.low.x, base.high.x), (base.low.y, base.high.y), (base.low.z, base.high.z)]
+  touching_axis = rng.below(3)
+  for axis, (first, last) in spans {
+    (before, after) = (first - lengths[axis], last + 1)
+    low[axis] = if axis != touching_axis {
+      rng.between(before + least_overlap, after - least_overlap)
+    } else if rng.chance(0.5) {
+      before
+    } else {
+      after
+    }
+  }
+
+  carton_at(low, lengths)
+}
+
+// A pinched edge would give a trail two ways to go on, and a square that faces another carton
+// would be hard to see.
+fn is_easy_to_wrap(shape: Shape, square: Square) -> Bool {
+  var cube = square.cube
+  for _ in 0..line_of_sight {
+    cube = cube.next(square.side)
+    if shape.is_solid(cube) { return false }
+  }
+
+  not square.side.headings().any(heading => shape.is_pinched(square, heading))
+}
