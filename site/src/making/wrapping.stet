@@ -9,15 +9,19 @@ data Ring { squares: List<Square>, heading: Side }
 
 const slack_spans_per_loop = 3
 
-// Ties up to `loop_count` loops, each a different way round the parcel.
-pub fn tie_string(edit parcel: Parcel, loop_count: Size, edit rng: Rng) {
-  for heading in rng.sample([Side.right, Side.top, Side.front], loop_count) {
-    ring = rng.choice(rings(parcel.shape, heading)) else continue
+// Ties each loop a different way round the parcel. Returns false if it won't hold that many.
+pub fn tie_string(edit parcel: Parcel, loop_count: Size, edit rng: Rng) -> Bool {
+  axes = [Side.right, Side.top, Side.front]
+  choices = axes.filter_map(heading => rng.choice(rings(parcel.shape, heading)))
+  if choices.size < loop_count { return false }
+  for ring in rng.sample(choices, loop_count) {
     slack = rng.sample(ring.squares, slack_spans_per_loop)
     for square in ring.squares {
-      parcel.string[square.edge(heading)] = if slack.has(square) { :slack } else { :taut }
+      parcel.string[square.edge(ring.heading)] = if slack.has(square) { :slack } else { :taut }
     }
   }
+
+  true
 }
 
 fn rings(shape: Shape, heading: Side) -> List<Ring> {

@@ -3,7 +3,7 @@ import ../rules/samples { carton, doorstep, front }
 test "three loops go right round a carton, and each is slack in three places" (seed: u16) {
   var rng = random.new(seed)
   var parcel = Parcel { shape: Shape { cartons: [carton((0, 0, 0), (3, 2, 1))] } }
-  tie_string(edit parcel, 3, edit rng)
+  expect tie_string(edit parcel, 3, edit rng)
   expect parcel.string.size == 14 + 12 + 10
   expect parcel.string.count((_, tension) => tension == :slack) == 9
 }
