@@ -32,7 +32,8 @@ fn expect_working_trails(solution: Board) {
 }
 
 test "each parcel follows its recipe, and has trails that work and cover its paper" {
-  number = ParcelNumber(each(1..=36))
+  set_time_limit(2m)
+  number = ParcelNumber(each(1..=recipes.last_parcel))
   (solution, recipe) = (Puzzle.numbered(number).solution, recipes.recipe_for(number))
   expect solution.trails.size == recipe.snail_count
   expect solution.parcel.shape.cartons.size == recipe.cartons.size

@@ -2,7 +2,7 @@
 import ./stacking { Lengths }
 
 pub const round_size = 12
-pub const last_parcel = 1200
+pub const last_parcel = 120
 
 pub type ParcelNumber = Int where 1 <= it <= last_parcel
 
