@@ -4,13 +4,14 @@ import vectors { vec2 }
 import ./making/puzzle { Puzzle }
 import ./painting/picture { Picture }
 import ./scene/camera { Camera, Lens }
-import ./scene/patches { patches_of }
 import ./scene/pose { Point, Pose }
+import ./scene/scene { Scene }
+import ./village
 
-var parcel = Puzzle.numbered(1).solution.parcel
-live patches = patches_of(@parcel)
-live poses = @patches.map(patch => Pose.of(patch.square))
-live camera = Camera.facing(@parcel.shape)
+var board = Puzzle.numbered(1).solution.cleared()
+live scene = Scene.of(@board)
+live poses = @scene.patches.map(patch => Pose.of(patch.square))
+live camera = Camera.facing(@board.parcel.shape)
 
 pub view Stage() {
   <canvas role="img" aria-label="The parcel" on.mount={await animate(element)}></canvas>
@@ -19,9 +20,17 @@ pub view Stage() {
 fn animate(canvas: HTMLCanvasElement) {
   pen = canvas.get_context("2d") else return
   loop {
-    _ = await Window.next_frame()
+    now = await Window.next_frame()
     size = wipe(canvas, pen)
-    Picture { lens: Lens(@camera, size), patches: @patches, poses: @poses }.paint(pen)
+    distances = @board.trails.map(trail => F64(trail.size - 1))
+    Picture {
+      scene: @scene,
+      addressee: village.addressee(1),
+      lens: Lens(@camera, size),
+      poses: @poses,
+      distances,
+      seconds: now / 1000.0,
+    }.paint(pen)
   }
 }
 

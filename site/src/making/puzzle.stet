@@ -9,6 +9,10 @@ import ./stacking
 import ./weaving
 import ./wrapping
 
+// This seed was picked for its first parcel, on which every snail and all but one stamp can be seen
+// without turning.
+const series = 316
+
 pub type Puzzle { pub readonly solution: Board }
   // Every snail reaches its stamp, and together they cover the paper.
   claim @solution.is_solved() and @solution.bare_count() == 0
@@ -16,7 +20,7 @@ pub type Puzzle { pub readonly solution: Board }
 // The same number always gives the same parcel.
 pub fn Puzzle.numbered(number: ParcelNumber) -> Puzzle {
   recipe = recipes.recipe_for(number)
-  var rng = random.new(number)
+  var rng = random.stream(series, number)
   loop {
     parcel = wrap(recipe, edit rng) else continue
     trails = weaving.weave(parcel, recipe.snail_count, edit rng) else continue

@@ -9,6 +9,7 @@ pub type Lengths = [Int; 3]
 // Two cartons are taped together over at least this many squares each way.
 const least_overlap = 2
 const tries_per_carton = 200
+const upright_axis = 1
 
 // No parcel is longer than this.
 const line_of_sight = 16
@@ -40,6 +41,7 @@ fn carton_at(low: [Int; 3], lengths: Lengths) -> Carton {
   }
 }
 
+// A carton goes beside its base or on top, and never underneath.
 fn carton_against(base: Carton, size: Lengths, edit rng: Rng) -> Carton {
   var lengths = size, low = [0, 0, 0]
   rng.shuffle(edit lengths)
@@ -49,7 +51,7 @@ fn carton_against(base: Carton, size: Lengths, edit rng: Rng) -> Carton {
     (before, after) = (first - lengths[axis], last + 1)
     low[axis] = if axis != touching_axis {
       rng.between(before + least_overlap, after - least_overlap)
-    } else if rng.chance(0.5) {
+    } else if axis != upright_axis and rng.chance(0.5) {
       before
     } else {
       after

@@ -2,34 +2,116 @@
 import browser
 import vectors { vec2, vec3 }
 import ../scene/camera { Lens }
-import ../scene/patches { Patch }
-import ../scene/pose { Pose }
+import ../scene/pose { Pose, compass }
+import ../scene/scene { Scene }
+import ../village { Villager, character }
 import ./paper
 import ./pen { Pen }
+import ./postage
+import ./slime { Smear }
+import ./snail { Figure }
+import ./twine
 
-// `poses` says where each of the patches is.
-pub data Picture { lens: Lens, patches: [Patch], poses: [Pose] }
+// One frame. `poses` says where each patch is, and `distances` how far each snail has crawled.
+pub data Picture {
+  scene: read Scene,
+  addressee: Villager,
+  lens: Lens,
+  poses: [Pose],
+  distances: [F64],
+  seconds: F64,
+}
+
+type Part = square(patch: Int) | arch(patch: Int, border: Int) | crawler(snail: Int)
 
 pub fn Picture.paint(self, pen: Pen) {
   @paint_shadow(pen)
-  numbers = List.filled_by(@poses.size, number => number)
-  facing = numbers.filter(number => @lens.nearness(@poses[number].normal()) > 0.0)
-  for number in facing.sorted_by(number => @lens.nearness(@poses[number].center)) {
-    @paint_square(pen, number)
+  smears = @smears()
+  for (_, part) in @parts().sorted_by(((nearness, _)) => nearness) {
+    match part {
+      :square(patch) => @paint_square(pen, patch, smears.get(patch))
+      :arch(patch, border) => twine.paint_slack(pen, @lens, @poses[patch], border)
+      :crawler(snail) => @figure(snail).paint(pen)
+    }
   }
 }
 
-fn Picture.paint_square(self, pen: Pen, number: Int) {
+// What stands on a square is as near as the empty cube that it's in. An arch is in two of those.
+fn Picture.parts(self) -> List<(F64, Part)> {
+  var parts = List<(F64, Part)>()
+  for patch, pose in @poses {
+    if @lens.nearness(pose.normal()) > 0.0 {
+      parts.push((@lens.nearness(pose.center), :square(patch)))
+    }
+
+    for i, border in @scene.patches[patch].borders {
+      if not border.has_arch { continue }
+      beyond = @lens.nearness(pose.at(compass[i], height: 0.5))
+      parts.push((max(@nearness_above(patch), beyond), :arch(patch, i)))
+    }
+  }
+
+  for snail, distance in @distances {
+    ends = [distance - 0.4, distance + 0.4].map(end => @scene.place_of(snail, end).0.patch)
+    parts.push((max(@nearness_above(ends[0]), @nearness_above(ends[1])), :crawler(snail)))
+  }
+
+  parts
+}
+
+fn Picture.nearness_above(self, patch: Int) -> F64 {
+  @lens.nearness(@poses[patch].at(vec2(0.0, 0.0), height: 0.5))
+}
+
+// The slime that the snails have left so far, by patch.
+fn Picture.smears(self) -> Map<Int, Smear> {
+  var smears = Map<Int, Smear>()
+  for snail, track in @scene.tracks {
+    for i, stretch in track {
+      reached = @distances[snail] - F64(i) + 0.5
+      if reached <= 0.0 { break }
+      color = character(snail).color
+      smears[stretch.patch] = Smear { color, bend: stretch.bend, is_start: i == 0, reached }
+    }
+  }
+
+  smears
+}
+
+fn Picture.figure(self, snail: Int) -> Figure {
+  (stretch, t) = @scene.place_of(snail, @distances[snail])
+  Figure {
+    character: character(snail),
+    lens: @lens,
+    pose: @poses[stretch.patch],
+    spot: stretch.bend.at(t),
+    forward: stretch.bend.direction_at(t),
+    seconds: @seconds,
+  }
+}
+
+fn Picture.paint_square(self, pen: Pen, number: Int, smear: Smear?) {
+  (patch, light) = (@scene.patches[number], @light_on(@poses[number]))
   (center, right, down) = @lens.axes(@poses[number])
   pen.save()
   pen.transform(right.x, right.y, down.x, down.y, center.x, center.y)
-  paper.paint_paper(pen, @patches[number], number, @light_on(@poses[number]))
+  paper.paint_paper(pen, patch, number, light)
+  if smear is some(slime) { slime.paint(pen, light) }
+  if patch.stamp is some(snail) { postage.paint_stamp(pen, character(snail), light) }
+  if @scene.address.has(patch.square) {
+    postage.paint_address(pen, @scene.address, patch.square, @addressee, light)
+  }
+
+  for i, border in patch.borders {
+    if border.is_taut { twine.paint_taut(pen, i, light) }
+  }
+
   pen.restore()
 }
 
 // The lamp is over the viewer's left shoulder, and stays there as the parcel turns.
 fn Picture.light_on(self, pose: Pose) -> F64 {
-  0.72 + 0.36 * @lens.camera.rotation.rotate(pose.normal()).dot(vec3(-0.25, 0.58, 0.78)).abs()
+  0.76 + 0.35 * @lens.camera.rotation.rotate(pose.normal()).dot(vec3(-0.25, 0.58, 0.78)).abs()
 }
 
 fn Picture.paint_shadow(self, pen: Pen) {

@@ -103,6 +103,13 @@ pub fn Board.step(edit self, snail: Int, to: Square) -> Refusal? {
   none
 }
 
+// The same parcel, with every snail back at its start.
+pub fn Board.cleared(take self) -> Board {
+  for snail in 0..@trails.size { @shorten(snail, 1) }
+
+  self
+}
+
 // Sends the snail back along its trail, until that has at most `size` squares.
 pub fn Board.shorten(edit self, snail: Int, size: Size) {
   require size >= 1

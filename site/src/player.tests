@@ -1,0 +1,51 @@
+// Steps for the page tests to share. They aim at a parcel as it's first shown.
+import test_tabs { BrowserTab, css, open_tab, wait }
+import vectors { vec2 }
+import ./making/puzzle { Puzzle }
+import ./rules/board { Board }
+import ./rules/grid { Square }
+import ./rules/samples { square }
+import ./scene/camera { Camera, Lens }
+import ./scene/pose { Point, Pose }
+
+pub data Player { tab: BrowserTab, solution: Board, lens: Lens }
+
+pub fn Player.new() -> Player {
+  tab = open_tab("/")
+  tab.set_frame_rate(20)
+  wait(100ms)
+  solution = Puzzle.numbered(1).solution
+  box = tab.bounding_box(css("canvas"))
+  Player {
+    tab,
+    solution,
+    lens: Lens(Camera.facing(solution.parcel.shape), vec2(box.width, box.height)),
+  }
+}
+
+pub fn Player.point_of(self, square: Square) -> Point { @lens.project(Pose.of(square).center) }
+
+// Whether a spot on the square has this color, in any light.
+pub fn Player.sees(self, square: Square, color: Int, spot: Point = vec2(0.0, 0.0)) -> Bool {
+  point = @lens.project(Pose.of(square).at(spot))
+  seen = @tab.color_at(css("canvas"), point.x, point.y)
+  hue(seen.r, seen.g, seen.b).dot(hue(color >> 16, (color >> 8) & 0xff, color & 0xff)) > 0.997
+}
+
+fn hue(r: Int, g: Int, b: Int) -> pose.Vector {
+  vectors.vec3(F64(r), F64(g), F64(b)).normalize_or_zero()
+}
+
+pub const brown = 0xdcb585
+pub const white = 0xfffaf0
+pub const red = 0xdd3640
+pub const blue = 0x2468dd
+pub const green = 0x1d9a4e
+
+// The first parcel is a carton of 3 by 2 by 3, with one of 2 by 2 by 2 on its back left corner.
+pub const poppy_start = square(2, 1, 2, :top)
+pub const poppy_stamp = square(0, 3, 0, :top)
+pub const bertie_start = square(1, 3, 0, :top)
+pub const bertie_stamp = square(1, 0, 1, :bottom)
+pub const basil_start = square(2, 0, 2, :right)
+pub const basil_stamp = square(1, 0, 2, :front)
