@@ -1,0 +1,51 @@
+// Finds the smallest turn that brings some squares into view.
+import vectors { vec3 }
+import extra/space
+import ../rules/grid { Cube, Square }
+import ../rules/shape { Shape }
+import ./camera { Camera }
+import ./pose { Pose, Rotation, Vector, direction }
+
+// A square that's seen more nearly edge-on than this cosine is too thin to aim at.
+const least_facing = 0.38
+
+// These show three sides at once, which keeps the parcel looking solid.
+const viewpoints: List<Vector> = corner_views()
+
+fn corner_views() -> List<Vector> {
+  weights = [-1.8, -1.4, -1.0, 1.0, 1.4, 1.8]
+  weights.flat_map(x => weights.flat_map(y => weights.map(z => vec3(x, y, z).normalize_or_zero())))
+}
+
+// `viewpoint` is the direction from the parcel to the viewer.
+pub fn is_in_view(shape: Shape, square: Square, viewpoint: Vector) -> Bool {
+  if direction(square.side).dot(viewpoint) < least_facing { return false }
+  center = Pose.of(square).center
+  for step in 1..40 {
+    if shape.is_solid(cube_at(center + viewpoint * F64(step) * 0.2)) { return false }
+  }
+
+  true
+}
+
+fn cube_at(place: Vector) -> Cube {
+  whole = place.map(F64.round)
+  Cube { x: whole.x.to_int_clamped(), y: whole.y.to_int_clamped(), z: whole.z.to_int_clamped() }
+}
+
+// Shows `square`, and as many of the others as can be seen with it. Returns none if no turn would
+// show more.
+pub fn turn_to_show(camera: Camera, shape: Shape, square: Square, others: [Square]) -> Rotation? {
+  now = camera.toward_viewer()
+  best = try viewpoints.max_by(view => (shown_count(shape, square, others, view), view.dot(now)))
+  if shown_count(shape, square, others, best) <= shown_count(shape, square, others, now) {
+    return none
+  }
+
+  space.Quat.rotation_between(camera.rotation.rotate(best), direction(:front))
+}
+
+fn shown_count(shape: Shape, square: Square, others: [Square], viewpoint: Vector) -> Int {
+  if not is_in_view(shape, square, viewpoint) { return 0 }
+  1 + others.count(other => is_in_view(shape, other, viewpoint))
+}
