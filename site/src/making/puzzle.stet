@@ -3,6 +3,7 @@
 import random { Rng }
 import ../rules/board { Board }
 import ../rules/grid { Square }
+import ../rules/leading
 import ../rules/parcel { Parcel, Snail }
 import ./recipes { ParcelNumber, Recipe }
 import ./stacking
@@ -48,9 +49,7 @@ fn Puzzle.from_trails(take parcel: Parcel, trails: [List<Square>]) -> Puzzle? {
   snails = trails.map(trail => Snail { start: trail[0], stamp: trail[trail.size - 1] })
   var solution = try Board.start(Parcel { ..parcel, snails })
   for snail, trail in trails {
-    for square in trail[1..] {
-      if solution.step(snail, square) is not none { return none }
-    }
+    if leading.walk(edit solution, snail, trail[1..]) is not none { return none }
   }
 
   if solution.is_solved() and solution.bare_count() == 0 { Puzzle { solution } } else { none }
