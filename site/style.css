@@ -39,6 +39,13 @@ h1 {
   background: radial-gradient(ellipse at 50% 40%, #3f7d72, #245650 55%, #173d3b);
 }
 
+.remark {
+  position: absolute;
+  inset: auto 0 0;
+  color: var(--envelope);
+  text-align: center;
+}
+
 canvas {
   display: block;
   width: 100%;

@@ -25,6 +25,25 @@ pub fn Player.new() -> Player {
 
 pub fn Player.point_of(self, square: Square) -> Point { @lens.project(Pose.of(square).center) }
 
+pub fn Player.point_at(self, square: Square) {
+  @tab.point_at(css("canvas"), @point_of(square).x, @point_of(square).y)
+}
+
+// Presses on the first square and moves over the others, without letting go.
+pub fn Player.hold(self, squares: [Square]) {
+  @point_at(squares[0])
+  @tab.pointer_down()
+  for to in squares[1..] { @point_at(to) }
+}
+
+pub fn Player.drag(self, squares: [Square]) {
+  @hold(squares)
+  @tab.pointer_up()
+  wait(500ms)
+}
+
+pub fn Player.remark(self) -> Text { @tab.texts(css(".remark")).join("") }
+
 // Whether a spot on the square has this color, in any light.
 pub fn Player.sees(self, square: Square, color: Int, spot: Point = vec2(0.0, 0.0)) -> Bool {
   point = @lens.project(Pose.of(square).at(spot))
@@ -49,3 +68,13 @@ pub const bertie_start = square(1, 3, 0, :top)
 pub const bertie_stamp = square(1, 0, 1, :bottom)
 pub const basil_start = square(2, 0, 2, :right)
 pub const basil_stamp = square(1, 0, 2, :front)
+
+pub const poppy_way = [
+  poppy_start,
+  square(1, 1, 2, :top),
+  square(0, 1, 2, :top),
+  square(0, 2, 1, :front),
+  square(0, 3, 1, :front),
+  square(0, 3, 1, :top),
+  poppy_stamp,
+]

@@ -1,36 +1,48 @@
 // The canvas that the parcel is shown on.
 import browser
 import vectors { vec2 }
-import ./making/puzzle { Puzzle }
+import extra/gestures
+import ./hand
+import ./motion
 import ./painting/picture { Picture }
-import ./scene/camera { Camera, Lens }
-import ./scene/pose { Point, Pose }
-import ./scene/scene { Scene }
+import ./play
+import ./scene/camera { Lens }
+import ./scene/pose { Point }
 import ./village
 
-var board = Puzzle.numbered(1).solution.cleared()
-live scene = Scene.of(@board)
-live poses = @scene.patches.map(patch => Pose.of(patch.square))
-live camera = Camera.facing(@board.parcel.shape)
-
 pub view Stage() {
-  <canvas role="img" aria-label="The parcel" on.mount={await animate(element)}></canvas>
+  <canvas
+    role="img"
+    aria-label="The parcel, with {play.home_count} of {play.board.trails.size} snails on their stamps"
+    on.mount={await animate(element)}
+    on.pointerdown={hand.press(event)}
+    on.pointermove={hand.move(event)}
+    on.pointerup={hand.lift(event)}
+    on.pointercancel={hand.cancel(event)}
+    on.contextmenu={event.prevent_default()}
+    on.wheel.prevent={motion.zoom_by(gestures.wheel(event, always_zooms: true).scale)}
+  ></canvas>
 }
 
 fn animate(canvas: HTMLCanvasElement) {
   pen = canvas.get_context("2d") else return
+  var last_frame = await Window.next_frame()
   loop {
     now = await Window.next_frame()
-    size = wipe(canvas, pen)
-    distances = @board.trails.map(trail => F64(trail.size - 1))
-    Picture {
-      scene: @scene,
-      addressee: village.addressee(1),
-      lens: Lens(@camera, size),
-      poses: @poses,
-      distances,
+
+    // A hidden tab gets no frames, so a long gap counts as a short one.
+    motion.advance(min(now - last_frame, 250.0) / 1000.0, hand.is_snail_held)
+    last_frame = now
+    picture = Picture {
+      scene: motion.scene,
+      addressee: village.addressee(play.number),
+      lens: Lens(motion.rig.camera, wipe(canvas, pen)),
+      poses: motion.poses,
+      distances: motion.distances,
       seconds: now / 1000.0,
-    }.paint(pen)
+    }
+
+    picture.paint(pen)
   }
 }
 

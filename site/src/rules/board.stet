@@ -60,6 +60,10 @@ pub fn Board.is_solved(self) -> Bool {
   true
 }
 
+pub fn Board.home_count(self) -> Int {
+  List.filled_by(@trails.size, snail => snail).count(snail => @is_home(snail))
+}
+
 // The snail whose trail is on the square.
 pub fn Board.trail_at(self, square: Square) -> Int? {
   @trails.find_where(trail => trail.has(square))

@@ -1,0 +1,123 @@
+// What the mouse or the fingers are doing on the canvas. A drag that starts on a snail or its trail
+// leads that snail, and any other drag turns the parcel.
+import vectors { vec2 }
+import extra/gestures
+import ./motion
+import ./play
+import ./rules/grid { Square }
+import ./scene/camera { Lens }
+import ./scene/pose { Point, Pose }
+
+// A trail that's `touching` isn't changed until the pointer moves or lifts, since a second finger
+// may be on its way. `offset` is from the pointer to the spot that it's steering.
+type Grip = idle | turning | touching(square: Square, offset: Point) | leading(offset: Point)
+
+var grip = Grip.idle
+var pointers = gestures.Pointers.new()
+
+pub live is_snail_held = @grip is :touching(..) | :leading(_)
+
+pub fn press(event: PointerEvent) {
+  @pointers.press(event)
+  let_go()
+  @grip = :turning
+  if @pointers.count() > 1 or event.button != 0 { return }
+  (square, offset) = grabbed(event) else return
+  play.choose(play.board.trail_at(square) else return)
+  @grip = :touching(square, offset)
+  peek()
+}
+
+pub fn move(event: PointerEvent) {
+  step = @pointers.move(event) else return
+  match @grip {
+    :idle => {}
+    :turning => {
+      motion.drag(vec2(step.dx, step.dy), lens(event).size)
+      motion.zoom_by(step.scale)
+    }
+    :touching(square, offset) => {
+      play.back_up_to(square)
+      follow(event, faded(offset, step))
+    }
+    :leading(offset) => follow(event, faded(offset, step))
+  }
+}
+
+pub fn lift(event: PointerEvent) {
+  if @pointers.lift(event) and event.button == 0 { tap(event) }
+  if @pointers.count() == 0 { let_go() }
+}
+
+pub fn cancel(event: PointerEvent) {
+  @pointers.cancel(event)
+  if @pointers.count() == 0 { let_go() }
+}
+
+// Ends the drag, and keeps what it drew. A pointer that's still down then does nothing.
+pub fn let_go() {
+  if @grip is :idle { return }
+  @grip = :idle
+  peek.stop()
+  motion.straighten()
+  play.end_move()
+}
+
+// A tap on a stamp calls its own snail, and a tap on bare paper calls the chosen one.
+fn tap(event: PointerEvent) {
+  head = play.head
+  match @grip {
+    :touching(square, _) => play.back_up_to(square)
+    :turning => {
+      square = square_under(event) else return
+      if play.board.parcel.stamp_at(square) is some(owner) { play.choose(owner) }
+      play.lead_to(square)
+    }
+    :idle | :leading(_) => return
+  }
+
+  if play.head != head { motion.show_snail() }
+}
+
+// The offset is gone after about a square, and from then on the snail is right under the pointer.
+fn faded(offset: Point, step: gestures.Motion) -> Point {
+  offset.normalize_or_zero() * max(offset.length() - 0.6 * step.dx.hypot(step.dy), 0.0)
+}
+
+fn follow(event: PointerEvent, offset: Point) {
+  @grip = :leading(offset)
+  head = play.head
+  if square_under(event, offset: offset) is some(square) and square != head { play.lead_to(square) }
+  if play.head != head { peek() }
+}
+
+// The parcel turns only when the snail rests, so that it holds still under a drag that's going by.
+action peek() {
+  restart if running
+
+  await sleep(280ms)
+  motion.show_snail()
+}
+
+// A snail's shell stands over the squares behind it, so a press on one counts as a press on the
+// snail's own square.
+fn grabbed(event: PointerEvent) -> (Square, Point)? {
+  (view, pointer) = (lens(event), vec2(event.x, event.y))
+  for snail in 0..play.board.trails.size {
+    head = play.board.head(snail)
+    offset = view.project(Pose.of(head).center) - pointer
+    shell = view.project(Pose.of(head).at(vec2(0.0, 0.0), height: 0.3))
+    if (shell - pointer).length() < 0.36 * view.scale
+        and square_under(event, offset: offset) == head {
+      return (head, offset)
+    }
+  }
+
+  (try square_under(event), vec2(0.0, 0.0))
+}
+
+fn square_under(event: PointerEvent, offset: Point = vec2(0.0, 0.0)) -> Square? {
+  lens(event).pick(motion.scene.patches.map(patch => patch.square), vec2(event.x, event.y) + offset)
+}
+
+fn lens(event: PointerEvent) -> Lens { Lens(motion.rig.camera, vec2(event.width, event.height)) }

@@ -1,0 +1,96 @@
+import test_tabs { css, wait }
+import ./player {
+  Player, basil_start, bertie_start, blue, brown, green, poppy_start, poppy_way, red,
+}
+import ./rules/samples { square }
+
+with test_tabs
+
+test "a drag leads a snail up a wall and over a brink to its stamp" {
+  player = Player()
+  player.drag(poppy_way)
+  expect player.remark() == "Poppy has reached the stamp. Delicious!"
+  expect player.tab.name_of(css("canvas")) == "The parcel, with 1 of 3 snails on their stamps"
+  expect player.sees(poppy_way[1], red) and player.sees(poppy_way[4], red)
+  expect player.sees(square(1, 3, 1, :front), brown)
+}
+
+test "a snail can be picked up by its shell" {
+  player = Player()
+  shell = player.lens.project(Pose.of(poppy_start).at(vec2(0.0, 0.0), height: 0.55))
+  player.tab.point_at(css("canvas"), shell.x, shell.y)
+  player.tab.pointer_down()
+  player.point_at(poppy_way[2])
+  player.tab.pointer_up()
+  wait(500ms)
+  expect player.sees(poppy_start, red) and player.sees(square(2, 1, 1, :top), brown)
+}
+
+test "dragging back rubs a trail out, and so does a tap on it" {
+  player = Player()
+  player.drag(poppy_way[..5] + [poppy_way[3], poppy_way[2]])
+  expect player.sees(poppy_way[4], brown) and player.sees(poppy_start, red)
+  player.drag([poppy_start])
+  expect player.sees(poppy_way[2], brown)
+}
+
+test "a snail stops at the address and at a trail, and says why" {
+  player = Player()
+  player.drag(poppy_way[..3] + [square(0, 1, 2, :front)])
+  expect player.remark() == "Poppy mustn't eat the address!"
+  player.drag([basil_start, square(2, 1, 2, :right), poppy_start])
+  expect player.remark() == "Basil won't cross a trail."
+  expect player.sees(basil_start, green) and player.sees(poppy_start, red)
+}
+
+test "taps lead the chosen snail a few squares at a time" {
+  player = Player()
+  player.drag([poppy_way[4]])
+  expect player.remark() == "Poppy can't get that far at once."
+  player.drag([square(2, 1, 1, :top)])
+  player.drag([square(1, 2, 1, :right)])
+  expect player.sees(square(2, 1, 1, :top), red, spot: vec2(0.0, 0.45))
+}
+
+// This is on the small carton's top corner, which any turn moves.
+fn has_turned(player: Player) -> Bool {
+  not player.sees(poppy_way[6], red, spot: vec2(-0.23, 0.23))
+}
+
+test "a drag from bare paper turns the parcel" {
+  player = Player()
+  expect not has_turned(player)
+  player.drag([square(2, 1, 0, :right), poppy_start, poppy_way[2]])
+  expect has_turned(player)
+}
+
+test "the parcel turns by itself when a snail is held at a brink" {
+  player = Player()
+  player.hold([bertie_start])
+  wait(200ms)
+  expect not has_turned(player)
+  wait(1s)
+  expect has_turned(player)
+}
+
+test "a touch that's interrupted keeps its trail, and the next one starts afresh" {
+  player = Player()
+  (from, to) = (player.point_of(poppy_start), player.point_of(poppy_way[2]))
+  player.tab.finger_down(css("canvas"), from.x, from.y)
+  player.tab.finger_move(css("canvas"), to.x, to.y)
+  player.tab.cancel_touch()
+  player.drag([bertie_start, square(1, 3, 0, :right), square(1, 2, 0, :right)])
+  expect player.sees(poppy_start, red) and player.sees(bertie_start, blue)
+}
+
+test "two fingers that land on a trail don't cut it" {
+  player = Player()
+  player.drag(poppy_way)
+  for finger in [1, 2] {
+    spot = player.point_of(poppy_way[finger * 2])
+    player.tab.finger_down(css("canvas"), spot.x, spot.y, finger: finger)
+  }
+
+  for finger in [1, 2] { player.tab.finger_up(finger: finger) }
+  expect player.tab.name_of(css("canvas")) == "The parcel, with 1 of 3 snails on their stamps"
+}

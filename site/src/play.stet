@@ -1,0 +1,75 @@
+// The parcel that's being played, and the moves on it.
+import extra/undo
+import ./making/puzzle { Puzzle }
+import ./making/recipes { ParcelNumber }
+import ./rules/board { Board }
+import ./rules/grid { Square }
+import ./rules/leading
+import ./village { character }
+import ./words
+
+pub var number: ParcelNumber = 1
+var puzzle = Puzzle.numbered(@number)
+pub var board = @puzzle.solution.cleared()
+
+// The snail that's being led.
+pub var chosen = 0
+
+// This is about the latest step, and is empty if there's nothing to say.
+pub var remark = ""
+
+// A move is all that's done in one drag, or by one key or button, and Undo takes it back whole.
+var before_move: Board? = none
+var history = undo.History<Board>.new(max_steps: 200)
+
+pub live head = @board.head(@chosen)
+pub live home_count = @board.home_count()
+pub live can_undo = @history.can_undo()
+pub live has_begun = @board.trails.any(trail => trail.size > 1)
+
+pub fn choose(snail: Int) {
+  end_move()
+  @chosen = snail
+  @remark = ""
+}
+
+// This is part of a move, which goes on until `end_move`.
+pub fn lead_to(square: Square) {
+  begin_move()
+  name = character(@chosen).title
+  refusal = leading.lead(edit @board, @chosen, square)
+  @remark = if @board.is_home(@chosen) {
+    "{name} has reached the stamp. Delicious!"
+  } else if refusal is some(reason) {
+    "{name} {words.excuse(reason)}"
+  } else {
+    ""
+  }
+}
+
+// This is part of a move too. It reaches any square of the chosen snail's trail, however far.
+pub fn back_up_to(square: Square) {
+  begin_move()
+  if leading.back_up(edit @board, @chosen, square) { @remark = "" }
+}
+
+fn begin_move() {
+  if @before_move is none { @before_move = @board }
+}
+
+pub fn end_move() {
+  before = @before_move.take() else return
+  if before.trails != @board.trails { @history.record(before) }
+}
+
+pub fn undo_move() {
+  end_move()
+  if @history.undo(edit @board) { @remark = "" }
+}
+
+pub fn start_over() {
+  choose(0)
+  begin_move()
+  @board = @board.cleared()
+  end_move()
+}
