@@ -5,14 +5,21 @@
 :root {
   --font-heading: "Iowan Old Style", "Palatino Linotype", Palatino, Georgia, serif;
   --envelope: #fbf5e6;
+  --manila: #f1e4c6;
   --ink: #2f2a3d;
+  --faded-ink: #6b5f52;
+  --post-red: #b8342b;
   --airmail: repeating-linear-gradient(-45deg,
     #c63d33 0 14px, var(--envelope) 14px 24px, #2f5c9e 24px 38px, var(--envelope) 38px 48px);
 }
 
+h2, h3 { font-family: var(--font-heading) }
+
+/* The frame */
+
 .game {
   display: grid;
-  grid-template: "header" auto "stage" minmax(0, 1fr) / minmax(0, 1fr);
+  grid-template: "header header" auto "panel stage" minmax(0, 1fr) / 18rem minmax(0, 1fr);
   height: 100dvh;
   background: var(--envelope);
   color: var(--ink);
@@ -23,32 +30,152 @@
   display: flex;
   align-items: center;
   gap: 0.25rem;
-  padding: 0.6rem 1.25rem calc(0.6rem + 7px);
+  padding: 0.5rem 1.25rem calc(0.5rem + 7px);
   background: var(--airmail) bottom / 100% 7px no-repeat;
 }
 
 h1 {
+  display: flex;
+  align-items: center;
+  gap: 0.5rem;
   margin: 0 auto 0 0;
   font-size: 1.6rem;
   font-style: italic;
+  white-space: nowrap;
+
+  svg { width: 1.1em; height: 1.1em; color: var(--post-red) }
 }
+
+/* The parcel and its tools */
 
 .stage {
   grid-area: stage;
-  position: relative;
-  background: radial-gradient(ellipse at 50% 40%, #3f7d72, #245650 55%, #173d3b);
+  display: grid;
+  grid-template: minmax(0, 1fr) auto auto / minmax(0, 1fr);
+  background: radial-gradient(ellipse at 50% 38%, #44857a, #265a54 55%, #173d3b);
+  color: var(--envelope);
+  user-select: none;
 }
 
+canvas { width: 100%; height: 100%; touch-action: none; cursor: grab }
+canvas:active { cursor: grabbing }
+
+/* Its height is fixed, or a longer remark would resize the canvas in the middle of a drag. */
 .remark {
-  position: absolute;
-  inset: auto 0 0;
-  color: var(--envelope);
+  display: grid;
+  place-content: center;
+  height: 2.6em;
+  margin: 0;
+  padding: 0 0.75rem;
+  font: italic 1.15rem / 1.2 var(--font-heading);
   text-align: center;
 }
 
-canvas {
-  display: block;
+.tools { display: flex; justify-content: center; gap: 0.4rem; padding: 0 0.5rem 0.9rem }
+
+.tool {
+  display: flex;
+  align-items: center;
+  gap: 0.4rem;
+  padding: 0.55rem 0.9rem;
+  border-radius: 2rem;
+  background: rgb(255 255 255 / 0.11);
+  white-space: nowrap;
+  outline-color: white;
+
+  &:hover:enabled { background: rgb(255 255 255 / 0.22) }
+  &:disabled { opacity: 0.4 }
+}
+
+/* The docket */
+
+.panel {
+  grid-area: panel;
+  display: flex;
+  flex-direction: column;
+  gap: 1rem;
+  padding: 1.25rem;
+  overflow-y: auto;
+  background: var(--manila);
+
+  h2 { margin: 0; font-size: 1.55rem }
+}
+
+.panel hgroup p, .tally dt {
+  margin: 0;
+  color: var(--faded-ink);
+  font-size: 0.72rem;
+  font-weight: 600;
+  letter-spacing: 0.1em;
+  text-transform: uppercase;
+}
+
+.roster { display: grid; gap: 2px; margin: 0 -0.5rem; padding: 0; list-style: none }
+
+.snail {
+  position: relative;
+  display: flex;
+  align-items: center;
+  gap: 0.7rem;
   width: 100%;
-  height: 100%;
-  touch-action: none;
+  padding: 0.3rem 0.75rem 0.3rem 0.5rem;
+  border-radius: 0.6rem;
+
+  > svg { flex: none; width: 2.6rem; height: 2.6rem; filter: drop-shadow(0 1px 1px #6b4a2280) }
+  b { font: 600 1.15rem var(--font-heading) }
+  small { margin-left: auto; color: var(--faded-ink) }
+  &:hover { background: #fbf5e690 }
+  &[aria-pressed=true] { background: var(--envelope); box-shadow: 0 0 0 1.5px #b99c6a }
+}
+
+.teeth { fill: white; stroke: white; stroke-width: 4; stroke-dasharray: 3.4 2.267; stroke-dashoffset: 1.7 }
+
+.tick {
+  position: absolute;
+  left: 2.2rem;
+  bottom: 0.1rem;
+  display: grid;
+  padding: 2px;
+  border-radius: 50%;
+  background: var(--ink);
+  color: white;
+
+  svg { width: 0.8rem; height: 0.8rem; stroke-width: 4 }
+}
+
+.tally {
+  display: grid;
+  grid-template-columns: 1fr 1fr;
+  margin: 0;
+  padding-top: 1rem;
+  border-top: 1.5px dashed #c5ad80;
+
+  dd { margin: 0; font: 600 1.5rem var(--font-heading) }
+}
+
+/* Small windows */
+
+@media (max-width: 1040px) {
+  .tools { gap: 0.25rem; padding-bottom: 0.5rem }
+  .tool { flex: 0 1 5rem; flex-direction: column; gap: 0.15rem; padding: 0.45rem 0; border-radius: 0.6rem; font-size: 0.68rem }
+  .tool svg { width: 1.1rem; height: 1.1rem }
+  .remark { font-size: 0.98rem }
+}
+
+@media (max-width: 820px) and (orientation: portrait) {
+  .game { grid-template: "header" auto "stage" minmax(0, 1fr) "panel" auto / minmax(0, 1fr) }
+  .game > header { gap: 0; padding-inline: 0.75rem 0.25rem }
+  h1 { font-size: clamp(1rem, 5.2vw, 1.5rem) }
+
+  .panel { display: grid; grid-template-columns: 1fr auto; gap: 0.5rem; padding: 0.6rem 0.75rem }
+  .panel h2, .tally dd { font-size: 1.1rem; line-height: 1.3 }
+  .panel hgroup p, .tally dt { font-size: 0.6rem; letter-spacing: 0.04em }
+  .tally { grid-area: 1 / 2; gap: 0.75rem; padding: 0; border: 0; text-align: right }
+
+  .roster { grid-column: 1 / -1; display: flex; justify-content: center }
+  .roster li { flex: 0 1 3.2rem; min-width: 0 }
+  .snail { padding: 0.2rem }
+  .snail > svg { width: 100%; height: auto }
+  .snail :is(b, small) { display: none }
+  .tick { left: auto; right: 0 }
 }

@@ -1,9 +1,28 @@
+// Snails on the Parcel. README.md says how the files fit together.
+import icons { Icon }
+import widgets/shortcuts
+import ./commands
+import ./panel { Panel }
 import ./play
 import ./stage { Stage }
+import ./toolbar { Toolbar }
+import ./words
+
+var keyboard = shortcuts.Listener()
 
 view Page() {
-  <main class="game">
-    <header><h1>"Snails on the Parcel"</h1></header>
-    <div class="stage"><Stage/><p class="remark" role="status">{play.remark}</p></div>
+  <main
+    class="game light"
+    on.keydown={if @keyboard.press(event, commands.all) is some(deed) { commands.run(deed) }}
+  >
+    <header><h1><Icon name={icons.snail}/>"Snails on the Parcel"</h1></header>
+    <Panel/>
+    <div class="stage">
+      <Stage/>
+      <p class="remark" role="status">
+        if play.remark.is_empty() { {words.advice(play.board, play.chosen)} } else { {play.remark} }
+      </p>
+      <Toolbar/>
+    </div>
   </main>
 }

@@ -1,4 +1,8 @@
+import math { pi }
 import test_tabs { css, open_tab, wait }
+import vectors { vec2 }
+import ./player { Player, bertie_stamp, blue, poppy_way }
+import ./scene/pose { about, direction }
 
 with test_tabs
 
@@ -9,4 +13,59 @@ test "a parcel in brown paper is in the middle of the canvas" {
   middle = tab.color_at(css("canvas"), box.width / 2.0, box.height / 2.0)
   expect middle.a == 255 and middle.r > middle.g > middle.b
   expect tab.color_at(css("canvas"), 5.0, 5.0).a == 0
+}
+
+fn roster(player: Player) -> List<Text> { player.tab.texts(css(".roster small")) }
+
+test "the docket counts the steps, the snails home and the bare squares" {
+  player = Player()
+
+  // The cartons have 42 and 24 squares. The joint hides 8, the address takes 2 and the snails 3.
+  expect player.tally() == ["0 of 3", "53"]
+  player.drag(poppy_way[..3])
+  expect roster(player) == ["2 steps", "waiting", "waiting"]
+  player.drag(poppy_way[2..])
+  expect roster(player) == ["home", "waiting", "waiting"]
+  expect player.tally() == ["1 of 3", "47"]
+}
+
+test "Undo takes back a whole drag, or starting over" {
+  player = Player()
+  expect player.tab.is_disabled("Undo") and player.tab.is_disabled("Start over")
+  player.drag(poppy_way)
+  player.tab.click("Start over")
+  expect player.tally() == ["0 of 3", "53"]
+  player.tab.click("Undo")
+  expect player.tally() == ["1 of 3", "47"]
+  player.tab.click("Undo")
+  expect player.tally() == ["0 of 3", "53"] and player.tab.is_disabled("Undo")
+}
+
+test "Undo in the middle of a drag ends that drag" {
+  player = Player()
+  player.hold(poppy_way[..3])
+  player.tab.press("ctrl+z")
+  player.point_at(poppy_way[1])
+  player.tab.pointer_up()
+  expect roster(player) == ["waiting", "waiting", "waiting"]
+}
+
+test "the keys choose a snail, and lead it round a corner and back" {
+  player = Player()
+  player.tab.press_in("Basil, with the leaf: waiting", "enter")
+  expect player.remark().starts_with("Drag Basil to the stamp with the leaf.")
+  for key in ["left", "left"] { player.tab.press(key) }
+  expect roster(player) == ["waiting", "waiting", "home"]
+  player.tab.press("right")
+  expect roster(player) == ["waiting", "waiting", "1 step"]
+  player.tab.press("n")
+  expect player.remark().starts_with("Drag Poppy to the stamp with the heart.")
+}
+
+test "Turn over shows the stamp that's underneath" {
+  var player = Player()
+  player.tab.click("Turn over")
+  wait(1500ms)
+  player.lens.camera.rotation = about(direction(:right), pi).times(player.lens.camera.rotation)
+  expect player.sees(bertie_stamp, blue, spot: vec2(-0.23, 0.23))
 }

@@ -96,7 +96,7 @@ action peek() {
   restart if running
 
   await sleep(280ms)
-  motion.show_snail()
+  motion.tilt_to_snail()
 }
 
 // A snail's shell stands over the squares behind it, so a press on one counts as a press on the
@@ -117,7 +117,7 @@ fn grabbed(event: PointerEvent) -> (Square, Point)? {
 }
 
 fn square_under(event: PointerEvent, offset: Point = vec2(0.0, 0.0)) -> Square? {
-  lens(event).pick(motion.scene.patches.map(patch => patch.square), vec2(event.x, event.y) + offset)
+  lens(event).pick(motion.scene.squares(), vec2(event.x, event.y) + offset)
 }
 
 fn lens(event: PointerEvent) -> Lens { Lens(motion.rig.camera, vec2(event.width, event.height)) }

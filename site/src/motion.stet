@@ -36,8 +36,13 @@ pub fn spin(quarters: F64) { @rig.spin(quarters) }
 pub fn flip() { @rig.flip() }
 
 // Turns to the chosen snail, and to the squares where it could go next.
-pub fn show_snail() {
+pub fn tilt_to_snail() {
   (shape, head) = (play.board.parcel.shape, play.head)
   steps = leading.open_steps(play.board, play.chosen)
   if sight.turn_to_show(@rig.goal, shape, head, steps) is some(turn) { @rig.turn(turn) }
+}
+
+pub fn show_snail() {
+  tilt_to_snail()
+  straighten()
 }

@@ -24,6 +24,7 @@ var history = undo.History<Board>.new(max_steps: 200)
 
 pub live head = @board.head(@chosen)
 pub live home_count = @board.home_count()
+pub live bare_count = @board.bare_count()
 pub live can_undo = @history.can_undo()
 pub live has_begun = @board.trails.any(trail => trail.size > 1)
 

@@ -12,8 +12,8 @@ pub data Player { tab: BrowserTab, solution: Board, lens: Lens }
 
 pub fn Player.new() -> Player {
   tab = open_tab("/")
-  tab.set_frame_rate(20)
-  wait(100ms)
+  tab.set_frame_rate(5)
+  wait(400ms)
   solution = Puzzle.numbered(1).solution
   box = tab.bounding_box(css("canvas"))
   Player {
@@ -41,6 +41,9 @@ pub fn Player.drag(self, squares: [Square]) {
   @tab.pointer_up()
   wait(500ms)
 }
+
+// The snails that are home, and the bare squares.
+pub fn Player.tally(self) -> List<Text> { @tab.texts(css(".tally dd")) }
 
 pub fn Player.remark(self) -> Text { @tab.texts(css(".remark")).join("") }
 

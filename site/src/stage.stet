@@ -4,11 +4,14 @@ import vectors { vec2 }
 import extra/gestures
 import ./hand
 import ./motion
+import ./painting/guide { Guide }
 import ./painting/picture { Picture }
 import ./play
 import ./scene/camera { Lens }
 import ./scene/pose { Point }
 import ./village
+
+live guide = Guide.of(play.board, play.chosen)
 
 pub view Stage() {
   <canvas
@@ -39,6 +42,7 @@ fn animate(canvas: HTMLCanvasElement) {
       lens: Lens(motion.rig.camera, wipe(canvas, pen)),
       poses: motion.poses,
       distances: motion.distances,
+      guide: @guide,
       seconds: now / 1000.0,
     }
 

@@ -1,5 +1,6 @@
 // What the line under the parcel says.
-import ./rules/board { Refusal }
+import ./rules/board { Board, Refusal }
+import ./village { character }
 
 pub table excuse(refusal: Refusal) -> Str {
   :already_home => "is busy licking the stamp."
@@ -8,4 +9,14 @@ pub table excuse(refusal: Refusal) -> Str {
   :address      => "mustn't eat the address!"
   :trail        => "won't cross a trail."
   :wrong_stamp  => "won't touch another snail's stamp."
+}
+
+// What to try next, for when the latest step calls for no remark.
+pub fn advice(board: Board, snail: Int) -> Text {
+  who = character(snail)
+  if board.is_solved() { return "Every snail is home." }
+  if board.is_home(snail) { return "{who.title} is home. Pick another snail." }
+  errand = "Drag {who.title} to the stamp with the {who.motif}."
+  if board.parcel.string.is_empty() { return "{errand} Drag anywhere else to turn the parcel." }
+  "{errand} String can be passed only at its slack loops."
 }

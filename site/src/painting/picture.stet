@@ -5,6 +5,7 @@ import ../scene/camera { Lens }
 import ../scene/pose { Pose, compass }
 import ../scene/scene { Scene }
 import ../village { Villager, character }
+import ./guide { Guide }
 import ./paper
 import ./pen { Pen }
 import ./postage
@@ -19,6 +20,7 @@ pub data Picture {
   lens: Lens,
   poses: [Pose],
   distances: [F64],
+  guide: Guide?,
   seconds: F64,
 }
 
@@ -34,6 +36,8 @@ pub fn Picture.paint(self, pen: Pen) {
       :crawler(snail) => @figure(snail).paint(pen)
     }
   }
+
+  if @guide is some(guide) { guide.mark_hidden_stamp(pen, @lens, @scene.squares()) }
 }
 
 // What stands on a square is as near as the empty cube that it's in. An arch is in two of those.
@@ -96,6 +100,7 @@ fn Picture.paint_square(self, pen: Pen, number: Int, smear: Smear?) {
   pen.save()
   pen.transform(right.x, right.y, down.x, down.y, center.x, center.y)
   paper.paint_paper(pen, patch, number, light)
+  if @guide is some(guide) { guide.mark_square(pen, patch.square, @seconds) }
   if smear is some(slime) { slime.paint(pen, light) }
   if patch.stamp is some(snail) { postage.paint_stamp(pen, character(snail), light) }
   if @scene.address.has(patch.square) {
@@ -123,7 +128,7 @@ fn Picture.paint_shadow(self, pen: Pen) {
   fade.add_color_stop(0, "rgb(4 22 22 / 0.5)")
   fade.add_color_stop(1, "rgb(4 22 22 / 0)")
   pen.save()
-  pen.translate((left + right) / 2.0, bottom)
+  pen.translate((left + right) / 2.0, min(bottom, @lens.size.y - @lens.scale))
   pen.scale((right - left) * 0.6 + @lens.scale, @lens.scale)
   pen.fill_style = fade
   pen.fill_rect(-1, -1, 2, 2)

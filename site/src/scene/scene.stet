@@ -19,6 +19,8 @@ pub fn Scene.of(board: Board) -> Scene {
   Scene { patches, address: board.parcel.address, tracks }
 }
 
+pub fn Scene.squares(self) -> List<Square> { @patches.map(patch => patch.square) }
+
 fn patch_at(patches: [Patch], square: Square) -> Int {
   patches.find_where(patch => patch.square == square) else panic("trails stay on the paper")
 }

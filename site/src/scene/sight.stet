@@ -1,7 +1,7 @@
 // Finds the smallest turn that brings some squares into view.
 import vectors { vec3 }
 import extra/space
-import ../rules/grid { Cube, Square }
+import ../rules/grid { Cube, Side, Square }
 import ../rules/shape { Shape }
 import ./camera { Camera }
 import ./pose { Pose, Rotation, Vector, direction }
@@ -48,4 +48,17 @@ pub fn turn_to_show(camera: Camera, shape: Shape, square: Square, others: [Squar
 fn shown_count(shape: Shape, square: Square, others: [Square], viewpoint: Vector) -> Int {
   if not is_in_view(shape, square, viewpoint) { return 0 }
   1 + others.count(other => is_in_view(shape, other, viewpoint))
+}
+
+// These go clockwise, as a square's headings do.
+pub type Arrow = right | down | left | up
+
+// The arrows are matched with the headings all at once, so that no two of them go the same way.
+pub fn heading_of(arrow: Arrow, camera: Camera, side: Side) -> Side {
+  is_from_behind = direction(side).dot(camera.toward_viewer()) < 0.0
+  headings: List<Side> = if is_from_behind { side.headings().reversed() } else { side.headings() }
+  seen =
+    headings.map(heading => camera.rotation.rotate(direction(heading)).xy().normalize_or_zero())
+  rightward = [0, 1, 2, 3].max_by(i => seen[i].x - seen[(i + 1) % 4].y) else panic("there are four")
+  headings[(rightward + Int(arrow)) % 4]
 }

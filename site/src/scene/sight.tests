@@ -26,3 +26,13 @@ test "the parcel is turned to show what's over a brink, and is otherwise left al
   viewpoint = rig.goal.toward_viewer()
   expect viewpoint.x > 0.38 and viewpoint.y > 0.38 and viewpoint.z < -0.38
 }
+
+test "each arrow crawls the way that it points on the canvas" {
+  camera = Camera.facing(doorstep())
+  for side in [Side.front, Side.back] {
+    expect Arrow.all.map(arrow => heading_of(arrow, camera, side)) == [:right, :bottom, :left, :top]
+  }
+
+  expect Arrow.all.map(arrow => heading_of(arrow, camera, :top)) == [:right, :front, :left, :back]
+  expect Arrow.all.map(arrow => heading_of(arrow, camera, :right)) == [:back, :bottom, :front, :top]
+}

@@ -1,0 +1,55 @@
+// What the buttons and the keys do.
+import widgets/shortcuts { Command }
+import ./hand
+import ./motion
+import ./play
+import ./scene/sight { Arrow }
+
+pub type Deed =
+  | call(snail: Int)
+  | call_next
+  | crawl(Arrow)
+  | spin_left
+  | spin_right
+  | flip
+  | undo
+  | start_over
+
+pub const all: List<Command<Deed>> = [
+  Command { id: :crawl(:up), label: "Crawl up", keys: "up" },
+  Command { id: :crawl(:down), label: "Crawl down", keys: "down" },
+  Command { id: :crawl(:left), label: "Crawl left", keys: "left" },
+  Command { id: :crawl(:right), label: "Crawl right", keys: "right" },
+  Command { id: :call_next, label: "Next snail", keys: "n" },
+  Command { id: :spin_left, label: "Turn left", keys: "a" },
+  Command { id: :flip, label: "Turn over", keys: "s" },
+  Command { id: :spin_right, label: "Turn right", keys: "d" },
+  Command { id: :undo, label: "Undo", keys: "mod+z" },
+]
+
+pub fn run(deed: Deed) {
+  // A key can come in the middle of a drag.
+  hand.let_go()
+  match deed {
+    :call(snail) => call(snail)
+    :call_next => call((play.chosen + 1) % play.board.trails.size)
+    :crawl(arrow) => crawl(arrow)
+    :spin_left => motion.spin(-1.0)
+    :spin_right => motion.spin(1.0)
+    :flip => motion.flip()
+    :undo => play.undo_move()
+    :start_over => play.start_over()
+  }
+}
+
+fn call(snail: Int) {
+  play.choose(snail)
+  motion.show_snail()
+}
+
+fn crawl(arrow: Arrow) {
+  heading = sight.heading_of(arrow, motion.rig.goal, play.head.side)
+  play.lead_to(play.board.parcel.shape.across(play.head, heading))
+  play.end_move()
+  motion.show_snail()
+}

@@ -1,0 +1,56 @@
+// The docket beside the parcel, which says who it's for and how each snail is getting on.
+import icons { Icon }
+import ./commands
+import ./play
+import ./village { character }
+
+pub view Panel() {
+  <section class="panel" aria-label="This parcel">
+    <hgroup>
+      <p>"Parcel {play.number}"</p>
+      <h2>"For {village.addressee(play.number).title}"</h2>
+    </hgroup>
+    <ul class="roster">
+      for snail in 0..play.board.trails.size { <li><SnailButton snail={snail}/></li> }
+    </ul>
+    <dl class="tally">
+      <div><dt>"Snails home"</dt><dd>"{play.home_count} of {play.board.trails.size}"</dd></div>
+      <div><dt>"Bare squares"</dt><dd>{play.bare_count}</dd></div>
+    </dl>
+  </section>
+}
+
+view SnailButton(snail: Int) {
+  live who = character(snail)
+  live steps = play.board.trails[snail].size - 1
+  live is_home = play.board.is_home(snail)
+  live progress = if @is_home {
+    "home"
+  } else if @steps == 0 {
+    "waiting"
+  } else {
+    @steps.with_noun("step", "steps")
+  }
+
+  <button
+    class="plain snail"
+    aria-label="{@who.title}, with the {@who.motif}: {@progress}"
+    aria-pressed={play.chosen == snail}
+    on.click={commands.run(:call(snail))}
+  >
+    <svg viewBox="-20 -20 40 40" aria-hidden="true">
+      <rect class="teeth" x="-17" y="-17" width="34" height="34"/>
+      <rect
+        x="-13.5"
+        y="-13.5"
+        width="27"
+        height="27"
+        fill="rgb({@who.color >> 16} {(@who.color >> 8) & 0xff} {@who.color & 0xff})"
+      />
+      <path d={@who.emblem} fill={@who.ink}/>
+    </svg>
+    <b>{@who.title}</b>
+    <small>{@progress}</small>
+    if @is_home { <span class="tick"><Icon name={icons.check}/></span> }
+  </button>
+}

@@ -1,0 +1,23 @@
+// The buttons under the parcel.
+import icons { Icon }
+import ./commands { Deed }
+import ./play
+
+pub view Toolbar() {
+  <div class="tools">
+    <Tool deed={:spin_left} label="Turn left"><Icon name={icons.rotate_cw}/></Tool>
+    <Tool deed={:flip} label="Turn over"><Icon name={icons.arrow_down_up}/></Tool>
+    <Tool deed={:spin_right} label="Turn right"><Icon name={icons.rotate_ccw}/></Tool>
+    <Tool deed={:undo} label="Undo" is_enabled={play.can_undo}><Icon name={icons.undo_2}/></Tool>
+    <Tool deed={:start_over} label="Start over" is_enabled={play.has_begun}>
+      <Icon name={icons.eraser}/>
+    </Tool>
+  </div>
+}
+
+view Tool(deed: Deed, label: Str, is_enabled: Bool = true, children: view()) {
+  <button class="plain tool" disabled={not is_enabled} on.click={commands.run(deed)}>
+    children()
+    {label}
+  </button>
+}
