@@ -153,6 +153,44 @@ canvas:active { cursor: grabbing }
   dd { margin: 0; font: 600 1.5rem var(--font-heading) }
 }
 
+/* The receipt for an unwrapped parcel */
+
+.receipt {
+  display: grid;
+  grid-template-columns: auto 1fr;
+  align-items: center;
+  gap: 0.9rem 0.5rem;
+  padding: 1rem;
+  border-radius: 0.3rem;
+  background: var(--envelope);
+  box-shadow: 0 2px 6px #6b4a2240;
+
+  q { grid-column: 1 / -1; font: italic 1.15rem / 1.3 var(--font-heading) }
+  button { grid-column: 1 / -1 }
+}
+
+.gift { font-size: 3.6rem; line-height: 1.1 }
+
+.postmark {
+  justify-self: center;
+  margin: 0;
+  padding: 0.2em 0.5em;
+  border: 4px double;
+  border-radius: 0.4rem;
+  color: var(--post-red);
+  font: 800 0.9rem var(--font-sans);
+  letter-spacing: 0.06em;
+  text-transform: uppercase;
+  white-space: nowrap;
+  rotate: -9deg;
+}
+
+@media (prefers-reduced-motion: no-preference) {
+  .receipt .postmark { animation: thump 0.25s 0.3s ease-in backwards }
+}
+
+@keyframes thump { from { scale: 2; opacity: 0 } }
+
 /* Small windows */
 
 @media (max-width: 1040px) {
@@ -178,4 +216,10 @@ canvas:active { cursor: grabbing }
   .snail > svg { width: 100%; height: auto }
   .snail :is(b, small) { display: none }
   .tick { left: auto; right: 0 }
+
+  .receipt { grid-column: 1 / -1; gap: 0.5rem 0.75rem; padding: 0.6rem 0.75rem }
+  .receipt q { grid-area: 1 / 2; font-size: 1rem }
+  .receipt button { grid-column: 2 }
+  .gift { justify-self: center; font-size: 2.6rem }
+  .postmark { font-size: 0.7rem }
 }

@@ -10,6 +10,14 @@ import ./words
 
 var keyboard = shortcuts.Listener()
 
+live caption: Text = if play.is_unwrapped {
+  words.verdict(play.bare_count)
+} else if play.remark.is_empty() {
+  words.advice(play.board, play.chosen)
+} else {
+  play.remark
+}
+
 view Page() {
   <main
     class="game light"
@@ -19,9 +27,7 @@ view Page() {
     <Panel/>
     <div class="stage">
       <Stage/>
-      <p class="remark" role="status">
-        if play.remark.is_empty() { {words.advice(play.board, play.chosen)} } else { {play.remark} }
-      </p>
+      <p class="remark" role="status">{@caption}</p>
       <Toolbar/>
     </div>
   </main>

@@ -14,6 +14,8 @@ pub type Deed =
   | flip
   | undo
   | start_over
+  | unwrap
+  | wrap_again
 
 pub const all: List<Command<Deed>> = [
   Command { id: :crawl(:up), label: "Crawl up", keys: "up" },
@@ -30,6 +32,7 @@ pub const all: List<Command<Deed>> = [
 pub fn run(deed: Deed) {
   // A key can come in the middle of a drag.
   hand.let_go()
+  if play.is_unwrapped and deed != :wrap_again { return }
   match deed {
     :call(snail) => call(snail)
     :call_next => call((play.chosen + 1) % play.board.trails.size)
@@ -39,6 +42,8 @@ pub fn run(deed: Deed) {
     :flip => motion.flip()
     :undo => play.undo_move()
     :start_over => play.start_over()
+    :unwrap => play.unwrap()
+    :wrap_again => play.wrap_again()
   }
 }
 

@@ -21,7 +21,7 @@ pub fn press(event: PointerEvent) {
   @pointers.press(event)
   let_go()
   @grip = :turning
-  if @pointers.count() > 1 or event.button != 0 { return }
+  if @pointers.count() > 1 or event.button != 0 or not motion.is_wrapped { return }
   (square, offset) = grabbed(event) else return
   play.choose(play.board.trail_at(square) else return)
   @grip = :touching(square, offset)
@@ -33,7 +33,7 @@ pub fn move(event: PointerEvent) {
   match @grip {
     :idle => {}
     :turning => {
-      motion.drag(vec2(step.dx, step.dy), lens(event).size)
+      motion.drag(vec2(step.dx, step.dy), lens(event))
       motion.zoom_by(step.scale)
     }
     :touching(square, offset) => {
@@ -45,7 +45,7 @@ pub fn move(event: PointerEvent) {
 }
 
 pub fn lift(event: PointerEvent) {
-  if @pointers.lift(event) and event.button == 0 { tap(event) }
+  if @pointers.lift(event) and event.button == 0 and motion.is_wrapped { tap(event) }
   if @pointers.count() == 0 { let_go() }
 }
 
@@ -59,7 +59,7 @@ pub fn let_go() {
   if @grip is :idle { return }
   @grip = :idle
   peek.stop()
-  motion.straighten()
+  if motion.is_wrapped { motion.straighten() }
   play.end_move()
 }
 

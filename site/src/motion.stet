@@ -1,4 +1,7 @@
 // What moves on the canvas. It follows the game a moment behind, and never changes it.
+import ./painting/guide { Guide }
+import ./painting/pen { Pen }
+import ./painting/picture { Picture }
 import ./play
 import ./rules/leading
 import ./scene/camera { Camera, Lens }
@@ -6,19 +9,42 @@ import ./scene/pose { Point, Pose, Vector }
 import ./scene/rig { Rig }
 import ./scene/scene { Scene }
 import ./scene/sight
-
-pub live scene = Scene.of(play.board)
-pub live poses = @scene.patches.map(patch => Pose.of(patch.square))
+import ./unfolding/unwrapping { Unwrapping }
+import ./village
 
 pub var rig = Rig(Camera.facing(play.board.parcel.shape))
+var unwrapping: Unwrapping? = none
 
 // How many squares along its trail each snail is shown.
-pub var distances: List<F64> = trail_lengths()
+var distances: List<F64> = trail_lengths()
+
+pub live scene = Scene.of(play.board)
+pub live is_wrapped = @unwrapping is none and not play.is_unwrapped
+live poses = @unwrapping?.poses() else @scene.squares().map(Pose.of)
+live tears = @unwrapping?.tears() else []
+live guide: Guide? = if @is_wrapped { Guide.of(play.board, play.chosen) } else { none }
 
 fn trail_lengths() -> List<F64> { play.board.trails.map(trail => F64(trail.size - 1)) }
 
+pub fn paint(pen: Pen, size: Point, seconds: F64) {
+  picture = Picture {
+    scene: @scene,
+    addressee: village.addressee(play.number),
+    lens: Lens(@rig.camera, size),
+    poses: @poses,
+    tears: @tears,
+    distances: @distances,
+    is_flat: @unwrapping?.is_flat() else false,
+    guide: @guide,
+    seconds,
+  }
+
+  picture.paint(pen)
+}
+
 // While a snail is held, the parcel turns about it.
-pub fn advance(seconds: F64, is_snail_held: Bool) {
+pub fn advance(seconds: F64, size: Point, is_snail_held: Bool) {
+  move_paper(seconds, size)
   pivot: Vector? = if is_snail_held { Pose.of(play.head).center } else { none }
   @rig.advance(seconds, pivot: pivot)
   for snail, length in trail_lengths() {
@@ -27,8 +53,32 @@ pub fn advance(seconds: F64, is_snail_held: Bool) {
   }
 }
 
-// A drag across the canvas's shorter side rolls the parcel a little over halfway round.
-pub fn drag(pixels: Point, size: Point) { @rig.roll(pixels * 4.0 / min(size.x, size.y)) }
+fn move_paper(seconds: F64, size: Point) {
+  if @is_wrapped { return }
+  if play.is_unwrapped and @unwrapping?.is_flat() == true { return }
+  var paper = @unwrapping.take() else Unwrapping(play.board, whole_parcel(), size)
+  paper.advance(seconds, play.is_unwrapped)
+  @rig.aim(paper.camera())
+  if paper.is_closed() and not play.is_unwrapped {
+    @rig.aim(whole_parcel())
+  } else {
+    @unwrapping = paper
+  }
+}
+
+fn whole_parcel() -> Camera {
+  Camera { ..Camera.facing(play.board.parcel.shape), rotation: @rig.goal.rotation }
+}
+
+// A drag across the canvas's shorter side rolls the parcel a little over halfway round. Once it's
+// unwrapped, a drag slides the paper instead.
+pub fn drag(pixels: Point, lens: Lens) {
+  if @is_wrapped {
+    @rig.roll(pixels * 4.0 / min(lens.size.x, lens.size.y))
+  } else {
+    @rig.slide(pixels / lens.scale)
+  }
+}
 
 pub fn zoom_by(factor: F64) { @rig.zoom_by(factor) }
 pub fn straighten() { @rig.straighten() }

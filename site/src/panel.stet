@@ -10,14 +10,30 @@ pub view Panel() {
       <p>"Parcel {play.number}"</p>
       <h2>"For {village.addressee(play.number).title}"</h2>
     </hgroup>
-    <ul class="roster">
-      for snail in 0..play.board.trails.size { <li><SnailButton snail={snail}/></li> }
-    </ul>
+    if play.is_unwrapped {
+      <Receipt/>
+    } else {
+      <ul class="roster">
+        for snail in 0..play.board.trails.size { <li><SnailButton snail={snail}/></li> }
+      </ul>
+    }
     <dl class="tally">
       <div><dt>"Snails home"</dt><dd>"{play.home_count} of {play.board.trails.size}"</dd></div>
       <div><dt>"Bare squares"</dt><dd>{play.bare_count}</dd></div>
     </dl>
   </section>
+}
+
+view Receipt() {
+  live villager = village.addressee(play.number)
+
+  <div class="receipt">
+    <span class="gift" aria-hidden="true">{@villager.gift}</span>
+    <p class="postmark">
+      if play.bare_count == 0 { "First class" } else { "Delivered" }
+    </p>
+    <q>{village.thanks(@villager)}</q>
+  </div>
 }
 
 view SnailButton(snail: Int) {

@@ -18,6 +18,9 @@ pub var chosen = 0
 // This is about the latest step, and is empty if there's nothing to say.
 pub var remark = ""
 
+// A parcel is unwrapped by the move that solves it, and can't be played until it's wrapped again.
+pub var is_unwrapped = false
+
 // A move is all that's done in one drag, or by one key or button, and Undo takes it back whole.
 var before_move: Board? = none
 var history = undo.History<Board>.new(max_steps: 200)
@@ -29,7 +32,6 @@ pub live can_undo = @history.can_undo()
 pub live has_begun = @board.trails.any(trail => trail.size > 1)
 
 pub fn choose(snail: Int) {
-  end_move()
   @chosen = snail
   @remark = ""
 }
@@ -60,11 +62,19 @@ fn begin_move() {
 
 pub fn end_move() {
   before = @before_move.take() else return
-  if before.trails != @board.trails { @history.record(before) }
+  if before.trails == @board.trails { return }
+  @history.record(before)
+  unwrap()
+}
+
+pub fn unwrap() { @is_unwrapped = @board.is_solved() }
+
+pub fn wrap_again() {
+  @is_unwrapped = false
+  @remark = ""
 }
 
 pub fn undo_move() {
-  end_move()
   if @history.undo(edit @board) { @remark = "" }
 }
 

@@ -7,6 +7,8 @@ import ./rules/grid { Square }
 import ./rules/samples { square }
 import ./scene/camera { Camera, Lens }
 import ./scene/pose { Point, Pose }
+import ./scene/rig { Rig }
+import ./scene/sight { turn_to_show }
 
 pub data Player { tab: BrowserTab, solution: Board, lens: Lens }
 
@@ -49,7 +51,10 @@ pub fn Player.remark(self) -> Text { @tab.texts(css(".remark")).join("") }
 
 // Whether a spot on the square has this color, in any light.
 pub fn Player.sees(self, square: Square, color: Int, spot: Point = vec2(0.0, 0.0)) -> Bool {
-  point = @lens.project(Pose.of(square).at(spot))
+  @sees_at(@lens.project(Pose.of(square).at(spot)), color)
+}
+
+pub fn Player.sees_at(self, point: Point, color: Int) -> Bool {
   seen = @tab.color_at(css("canvas"), point.x, point.y)
   hue(seen.r, seen.g, seen.b).dot(hue(color >> 16, (color >> 8) & 0xff, color & 0xff)) > 0.997
 }
@@ -81,3 +86,32 @@ pub const poppy_way = [
   square(0, 3, 1, :top),
   poppy_stamp,
 ]
+
+pub const basil_way = [basil_start, square(2, 0, 2, :front), basil_stamp]
+
+// Bertie goes down the right side, as far as can be seen at first.
+pub const bertie_way = [
+  bertie_start,
+  square(1, 3, 0, :right),
+  square(1, 2, 0, :right),
+  square(2, 1, 0, :top),
+  square(2, 1, 0, :right),
+  square(2, 0, 0, :right),
+]
+
+// Holds Bertie at the bottom edge until the parcel has turned, and goes on to his stamp. That takes
+// 8 steps, to go with Poppy's 6 and Basil's 2.
+pub fn Player.solve_first_parcel(edit self) {
+  @drag(poppy_way)
+  @drag(basil_way)
+  @hold(bertie_way)
+  wait(2s)
+  (shape, brink) = (@solution.parcel.shape, bertie_way[5])
+  var rig = Rig(@lens.camera)
+  rig.turn(turn_to_show(rig.goal, shape, brink, shape.neighbors(brink)) else panic("no turn"))
+  rig.advance(2.0, pivot: Pose.of(brink).center)
+  @lens.camera = rig.camera
+  for to in [square(2, 0, 0, :bottom), square(1, 0, 0, :bottom), bertie_stamp] { @point_at(to) }
+
+  @tab.pointer_up()
+}

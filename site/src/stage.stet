@@ -4,14 +4,8 @@ import vectors { vec2 }
 import extra/gestures
 import ./hand
 import ./motion
-import ./painting/guide { Guide }
-import ./painting/picture { Picture }
 import ./play
-import ./scene/camera { Lens }
 import ./scene/pose { Point }
-import ./village
-
-live guide = Guide.of(play.board, play.chosen)
 
 pub view Stage() {
   <canvas
@@ -32,21 +26,12 @@ fn animate(canvas: HTMLCanvasElement) {
   var last_frame = await Window.next_frame()
   loop {
     now = await Window.next_frame()
+    size = wipe(canvas, pen)
 
     // A hidden tab gets no frames, so a long gap counts as a short one.
-    motion.advance(min(now - last_frame, 250.0) / 1000.0, hand.is_snail_held)
+    motion.advance(min(now - last_frame, 250.0) / 1000.0, size, hand.is_snail_held)
+    motion.paint(pen, size, now / 1000.0)
     last_frame = now
-    picture = Picture {
-      scene: motion.scene,
-      addressee: village.addressee(play.number),
-      lens: Lens(motion.rig.camera, wipe(canvas, pen)),
-      poses: motion.poses,
-      distances: motion.distances,
-      guide: @guide,
-      seconds: now / 1000.0,
-    }
-
-    picture.paint(pen)
   }
 }
 

@@ -5,14 +5,25 @@ import ./play
 
 pub view Toolbar() {
   <div class="tools">
-    <Tool deed={:spin_left} label="Turn left"><Icon name={icons.rotate_cw}/></Tool>
-    <Tool deed={:flip} label="Turn over"><Icon name={icons.arrow_down_up}/></Tool>
-    <Tool deed={:spin_right} label="Turn right"><Icon name={icons.rotate_ccw}/></Tool>
-    <Tool deed={:undo} label="Undo" is_enabled={play.can_undo}><Icon name={icons.undo_2}/></Tool>
-    <Tool deed={:start_over} label="Start over" is_enabled={play.has_begun}>
-      <Icon name={icons.eraser}/>
-    </Tool>
+    if play.is_unwrapped {
+      <Tool deed={:wrap_again} label="Wrap it up"><Icon name={icons.package}/></Tool>
+    } else {
+      <ParcelTools/>
+    }
   </div>
+}
+
+view ParcelTools() {
+  <Tool deed={:spin_left} label="Turn left"><Icon name={icons.rotate_cw}/></Tool>
+  <Tool deed={:flip} label="Turn over"><Icon name={icons.arrow_down_up}/></Tool>
+  <Tool deed={:spin_right} label="Turn right"><Icon name={icons.rotate_ccw}/></Tool>
+  <Tool deed={:undo} label="Undo" is_enabled={play.can_undo}><Icon name={icons.undo_2}/></Tool>
+  <Tool deed={:start_over} label="Start over" is_enabled={play.has_begun}>
+    <Icon name={icons.eraser}/>
+  </Tool>
+  if play.board.is_solved() {
+    <Tool deed={:unwrap} label="Unwrap"><Icon name={icons.package_open}/></Tool>
+  }
 }
 
 view Tool(deed: Deed, label: Str, is_enabled: Bool = true, children: view()) {

@@ -16,19 +16,34 @@ pub table Character | title: Str | color: Int | ink: Literal | motif: Str  | emb
 
 pub fn character(snail: Int) -> Character { Character.all[snail] }
 
-pub table Villager | title: Str       | street: Str {
-  thimble          | "Mrs. Thimble"   | "2 Bobbin Row"
-  crumb            | "Mr. Crumb"      | "The Bakery"
-  wren             | "Miss Wren"      | "The Schoolhouse"
-  barnacle         | "Capt. Barnacle" | "Duckpond Quay"
-  nettle           | "Granny Nettle"  | "Hedge End"
-  tonic            | "Dr. Tonic"      | "9 Linctus Lane"
-  twins            | "The Pip Twins"  | "Orchard Cottage"
-  furrow           | "Farmer Furrow"  | "Muddy Acre"
-  clapper          | "Rev. Clapper"   | "Belfry Close"
-  comet            | "Prof. Comet"    | "Top of the Hill"
-  marrow           | "Lady Marrow"    | "Marrow Hall"
-  frank            | "Postie Frank"   | "The Post Office"
+pub table Villager | title: Str       | street: Str       | gift: Str {
+  thimble          | "Mrs. Thimble"   | "2 Bobbin Row"    | "🧶"
+  crumb            | "Mr. Crumb"      | "The Bakery"      | "🍯"
+  wren             | "Miss Wren"      | "The Schoolhouse" | "📚"
+  barnacle         | "Capt. Barnacle" | "Duckpond Quay"   | "⛵"
+  nettle           | "Granny Nettle"  | "Hedge End"       | "🛹"
+  tonic            | "Dr. Tonic"      | "9 Linctus Lane"  | "🔬"
+  twins            | "The Pip Twins"  | "Orchard Cottage" | "🥁"
+  furrow           | "Farmer Furrow"  | "Muddy Acre"      | "🥬"
+  clapper          | "Rev. Clapper"   | "Belfry Close"    | "🔔"
+  comet            | "Prof. Comet"    | "Top of the Hill" | "🔭"
+  marrow           | "Lady Marrow"    | "Marrow Hall"     | "👒"
+  frank            | "Postie Frank"   | "The Post Office" | "🎂"
+}
+
+pub table thanks(villager: Villager) -> Str {
+  :thimble  => "My wool! And somebody has been doing embroidery on the paper."
+  :crumb    => "Honey for the buns. Oddly, it's the outside that's sticky."
+  :wren     => "The new geometry books. Whoever drew these lines may skip chapter one."
+  :barnacle => "A fine little ship, and finer navigating on the wrapper."
+  :nettle   => "My skateboard! Now we'll see who's the slowest in this village."
+  :tonic    => "A microscope, with the first specimens already on the paper."
+  :twins    => "A DRUM! Dad says it needn't have come so soon."
+  :furrow   => "My prize lettuces. If those snails had only known what was inside!"
+  :clapper  => "The new bell. They do move in mysterious ways, don't they?"
+  :comet    => "A telescope, and a neat proof that a straight line can go round a corner."
+  :marrow   => "One's hat. One has decided that the ribbons are deliberate."
+  :frank    => "A cake, for me? So that's why they call it snail mail."
 }
 
 // Each round calls on every villager once.

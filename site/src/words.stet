@@ -11,10 +11,18 @@ pub table excuse(refusal: Refusal) -> Str {
   :wrong_stamp  => "won't touch another snail's stamp."
 }
 
+pub fn verdict(bare_count: Int) -> Text {
+  if bare_count == 0 {
+    return "Every snail is home, and not a square is bare. First class!"
+  }
+
+  "Every snail is home! For first class, cover {bare_count.with_noun("more square", "more squares")}."
+}
+
 // What to try next, for when the latest step calls for no remark.
 pub fn advice(board: Board, snail: Int) -> Text {
   who = character(snail)
-  if board.is_solved() { return "Every snail is home." }
+  if board.is_solved() { return verdict(board.bare_count()) }
   if board.is_home(snail) { return "{who.title} is home. Pick another snail." }
   errand = "Drag {who.title} to the stamp with the {who.motif}."
   if board.parcel.string.is_empty() { return "{errand} Drag anywhere else to turn the parcel." }

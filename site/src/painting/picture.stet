@@ -9,17 +9,21 @@ import ./guide { Guide }
 import ./paper
 import ./pen { Pen }
 import ./postage
+import ./sheet
 import ./slime { Smear }
 import ./snail { Figure }
 import ./twine
 
 // One frame. `poses` says where each patch is, and `distances` how far each snail has crawled.
+// `tears` is empty until the wrapping opens, and the string is gone after that.
 pub data Picture {
   scene: read Scene,
   addressee: Villager,
   lens: Lens,
   poses: [Pose],
+  tears: [List<Int>],
   distances: [F64],
+  is_flat: Bool,
   guide: Guide?,
   seconds: F64,
 }
@@ -38,18 +42,30 @@ pub fn Picture.paint(self, pen: Pen) {
   }
 
   if @guide is some(guide) { guide.mark_hidden_stamp(pen, @lens, @scene.squares()) }
+  if @is_flat { @paint_flourishes(pen) }
 }
+
+fn Picture.paint_flourishes(self, pen: Pen) {
+  for snail, track in @scene.tracks {
+    sheet.paint_bridges(pen, @lens, @poses, track, character(snail).color)
+  }
+
+  sheet.paint_sparkles(pen, @lens, @poses, @scene, @seconds)
+}
+
+fn Picture.is_tied(self) -> Bool { @tears.is_empty() }
+fn Picture.faces_viewer(self, pose: Pose) -> Bool { @lens.nearness(pose.normal()) > 0.0 }
 
 // What stands on a square is as near as the empty cube that it's in. An arch is in two of those.
 fn Picture.parts(self) -> List<(F64, Part)> {
   var parts = List<(F64, Part)>()
   for patch, pose in @poses {
-    if @lens.nearness(pose.normal()) > 0.0 {
+    if @faces_viewer(pose) or not @is_tied() {
       parts.push((@lens.nearness(pose.center), :square(patch)))
     }
 
     for i, border in @scene.patches[patch].borders {
-      if not border.has_arch { continue }
+      if not (border.has_arch and @is_tied()) { continue }
       beyond = @lens.nearness(pose.at(compass[i], height: 0.5))
       parts.push((max(@nearness_above(patch), beyond), :arch(patch, i)))
     }
@@ -95,10 +111,21 @@ fn Picture.figure(self, snail: Int) -> Figure {
 }
 
 fn Picture.paint_square(self, pen: Pen, number: Int, smear: Smear?) {
-  (patch, light) = (@scene.patches[number], @light_on(@poses[number]))
-  (center, right, down) = @lens.axes(@poses[number])
+  pose = @poses[number]
+  (center, right, down) = @lens.axes(pose)
   pen.save()
   pen.transform(right.x, right.y, down.x, down.y, center.x, center.y)
+  if @faces_viewer(pose) {
+    @paint_outside(pen, number, smear)
+  } else {
+    sheet.paint_inside(pen, @light_on(pose))
+  }
+
+  pen.restore()
+}
+
+fn Picture.paint_outside(self, pen: Pen, number: Int, smear: Smear?) {
+  (patch, light) = (@scene.patches[number], @light_on(@poses[number]))
   paper.paint_paper(pen, patch, number, light)
   if @guide is some(guide) { guide.mark_square(pen, patch.square, @seconds) }
   if smear is some(slime) { slime.paint(pen, light) }
@@ -108,10 +135,9 @@ fn Picture.paint_square(self, pen: Pen, number: Int, smear: Smear?) {
   }
 
   for i, border in patch.borders {
-    if border.is_taut { twine.paint_taut(pen, i, light) }
+    if @is_tied() and border.is_taut { twine.paint_taut(pen, i, light) }
+    if not @is_tied() and @tears[number].has(i) { sheet.paint_tear(pen, i) }
   }
-
-  pen.restore()
 }
 
 // The lamp is over the viewer's left shoulder, and stays there as the parcel turns.

@@ -1,6 +1,7 @@
 // Turns places in space into places on the canvas, and back. There's no perspective, so each square
 // shows as a parallelogram, which a 2D canvas can draw on exactly.
 import vectors { vec2, vec3 }
+import extra/space
 import ../rules/grid { Square }
 import ../rules/shape { Shape }
 import ./pose { Point, Pose, Rotation, Vector, about, direction }
@@ -11,16 +12,23 @@ pub data Camera { rotation: Rotation, focus: Vector, extent: Point }
 // Shows the front, the top and the right, with room for the parcel to turn any way.
 pub fn Camera.facing(shape: Shape) -> Camera {
   centers = shape.squares().map(square => Pose.of(square).center)
-  var low = centers[0], high = centers[0]
-  for center in centers {
-    low = low.min(center)
-    high = high.max(center)
-  }
-
+  (low, high) = bounds(centers)
   focus = low.mix(high, 0.5)
   radius = (centers.map(center => (center - focus).length()).max() else 0.0) + 0.75
   rotation = about(direction(:right), 0.5).times(about(direction(:top), -0.6))
   Camera { rotation, focus, extent: vec2(radius, radius) * 2.0 }
+}
+
+// Comes as close as it can to squares that are seen at this rotation.
+pub fn Camera.framing(poses: [Pose], rotation: Rotation) -> Camera {
+  (low, high) = bounds(poses.map(pose => rotation.rotate(pose.center)))
+  focus = rotation.inverse().rotate(low.mix(high, 0.5))
+  Camera { rotation, focus, extent: (high - low).xy() + 2.2 }
+}
+
+fn bounds(places: [Vector]) -> (Vector, Vector) {
+  box = space.Bounds.from_points(places)
+  (box.low, box.high)
 }
 
 pub fn Camera.toward_viewer(self) -> Vector { @rotation.inverse().rotate(direction(:front)) }

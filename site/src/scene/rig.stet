@@ -1,6 +1,6 @@
 // Moves the camera. The player's hand moves it at once, and anything else sets a goal to ease to.
 import math { pi }
-import vectors { vec3 }
+import vectors { vec2, vec3 }
 import ../rules/grid { Side }
 import ./camera { Camera }
 import ./pose { Point, Rotation, Vector, about, direction, quarter_turn }
@@ -18,6 +18,9 @@ pub type Rig {
 }
 
 pub fn Rig.new(home: Camera) -> Rig { Rig { camera: home, goal: home, home } }
+
+// Eases to another home, and forgets any zoom.
+pub fn Rig.aim(edit self, home: Camera) { self = Rig { camera: @camera, goal: home, home } }
 
 // A `pivot` stays where it is on the canvas, so that the parcel can turn under the player's finger.
 pub fn Rig.advance(edit self, seconds: F64, pivot: Vector? = none) {
@@ -38,6 +41,15 @@ pub fn Rig.roll(edit self, angles: Point) {
   @goal.rotation = @camera.rotation
   @turn(about(axis, angles.length()))
   @camera.rotation = @goal.rotation
+}
+
+// Slides what's shown by some squares across and down, but never right off the canvas.
+pub fn Rig.slide(edit self, squares: Point) {
+  offset = @goal.rotation.rotate(@goal.focus - @home.focus).xy() + vec2(-squares.x, squares.y)
+  limit = (@home.extent - @goal.extent) / 2.0 + 1.0
+  kept = offset.min(limit).max(-limit)
+  @goal.focus = @home.focus + @goal.rotation.inverse().rotate(vec3(kept.x, kept.y, 0.0))
+  @camera.focus = @goal.focus
 }
 
 // Adds a rotation to the goal, about the viewer's own axes.

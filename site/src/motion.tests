@@ -1,0 +1,47 @@
+import test_tabs { css, wait }
+import ./player { Player, basil_way, bertie_stamp, bertie_way, blue, green, poppy_way, red }
+import ./rules/samples { square }
+
+with test_tabs
+
+test "the solved wrapping unfolds, with each trail on its own squares" {
+  set_time_limit(2m)
+  var player = Player()
+  player.solve_first_parcel()
+  expect player.tab.texts(css(".postmark")) == ["Delivered"]
+  expect player.remark() == "Every snail is home! For first class, cover 37 more squares."
+  wait(7s)
+
+  var board = player.solution.cleared()
+  underneath = [square(2, 0, 0, :bottom), square(1, 0, 0, :bottom), bertie_stamp]
+  expect leading.walk(edit board, 0, poppy_way[1..]) is none
+  expect leading.walk(edit board, 1, bertie_way[1..] + underneath) is none
+  expect leading.walk(edit board, 2, basil_way[1..]) is none
+  var paper = Unwrapping(board, player.lens.camera, player.lens.size)
+  paper.advance(7.0, true)
+  (lens, flat, laid) = (Lens(paper.camera(), player.lens.size), paper.poses(), Scene.of(board))
+
+  // A sparkle may be passing over one end of a bend, but not over both.
+  for snail, color in [red, blue, green] {
+    track = laid.tracks[snail]
+    for stretch in track[1..track.size - 1] {
+      ends = [0.15, 0.7].map(t => lens.project(flat[stretch.patch].at(stretch.bend.at(t))))
+      expect ends.any(point => player.sees_at(point, color))
+    }
+  }
+}
+
+test "an unwrapped parcel can't be changed until it's wrapped up again" {
+  set_time_limit(2m)
+  var player = Player()
+  player.solve_first_parcel()
+  player.drag([square(1, 0, 0, :bottom)])
+  player.tab.press("ctrl+z")
+  expect player.tally() == ["3 of 3", "37"]
+  player.tab.click("Wrap it up")
+  player.tab.click("Unwrap")
+  player.tab.click("Wrap it up")
+  player.tab.click("Undo")
+  expect player.tally() == ["2 of 3", "45"]
+  expect not player.tab.is_visible("Unwrap")
+}
