@@ -69,3 +69,15 @@ test "Turn over shows the stamp that's underneath" {
   player.lens.camera.rotation = about(direction(:right), pi).times(player.lens.camera.rotation)
   expect player.sees(bertie_stamp, blue, spot: vec2(-0.23, 0.23))
 }
+
+test "each hint brings a snail home and can be undone, and all of them cover the paper" {
+  player = Player()
+  player.tab.click("Hint")
+  expect roster(player) == ["home", "waiting", "waiting"]
+  player.tab.click("Undo")
+  expect player.tally() == ["0 of 3", "53"]
+  for _ in 0..3 { player.tab.click("Hint") }
+
+  expect player.tally() == ["3 of 3", "0"]
+  expect player.tab.texts(css(".postmark")) == ["First class"]
+}

@@ -13,6 +13,7 @@ pub type Deed =
   | spin_right
   | flip
   | undo
+  | hint
   | start_over
   | unwrap
   | wrap_again
@@ -27,6 +28,7 @@ pub const all: List<Command<Deed>> = [
   Command { id: :flip, label: "Turn over", keys: "s" },
   Command { id: :spin_right, label: "Turn right", keys: "d" },
   Command { id: :undo, label: "Undo", keys: "mod+z" },
+  Command { id: :hint, label: "Hint", keys: "h" },
 ]
 
 pub fn run(deed: Deed) {
@@ -41,6 +43,10 @@ pub fn run(deed: Deed) {
     :spin_right => motion.spin(1.0)
     :flip => motion.flip()
     :undo => play.undo_move()
+    :hint => {
+      play.take_hint()
+      motion.show_snail()
+    }
     :start_over => play.start_over()
     :unwrap => play.unwrap()
     :wrap_again => play.wrap_again()

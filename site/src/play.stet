@@ -4,6 +4,7 @@ import ./making/puzzle { Puzzle }
 import ./making/recipes { ParcelNumber }
 import ./rules/board { Board }
 import ./rules/grid { Square }
+import ./rules/hint
 import ./rules/leading
 import ./village { character }
 import ./words
@@ -28,6 +29,7 @@ var history = undo.History<Board>.new(max_steps: 200)
 pub live head = @board.head(@chosen)
 pub live home_count = @board.home_count()
 pub live bare_count = @board.bare_count()
+pub live can_hint = @board.trails != @puzzle.solution.trails
 pub live can_undo = @history.can_undo()
 pub live has_begun = @board.trails.any(trail => trail.size > 1)
 
@@ -76,6 +78,14 @@ pub fn wrap_again() {
 
 pub fn undo_move() {
   if @history.undo(edit @board) { @remark = "" }
+}
+
+pub fn take_hint() {
+  @chosen = hint.snail_to_help(@board, @puzzle.solution, @chosen) else return
+  begin_move()
+  hint.help(edit @board, @puzzle.solution, @chosen)
+  @remark = "{character(@chosen).title} has sniffed out a way that leaves room for the rest."
+  end_move()
 }
 
 pub fn start_over() {
