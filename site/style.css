@@ -185,11 +185,45 @@ canvas:active { cursor: grabbing }
   rotate: -9deg;
 }
 
+.mark-delivered { color: #2f5c9e }
+
 @media (prefers-reduced-motion: no-preference) {
   .receipt .postmark { animation: thump 0.25s 0.3s ease-in backwards }
 }
 
 @keyframes thump { from { scale: 2; opacity: 0 } }
+
+/* Dialogs */
+
+dialog { width: min(44rem, 100vw - 1.5rem); max-width: none; background: var(--envelope); color: var(--ink) }
+dialog > header { display: flex; flex-direction: row; align-items: center }
+dialog h2 { margin: 0 auto 0 0; font-size: 1.5rem }
+
+.postbag ol {
+  display: grid;
+  grid-template-columns: repeat(auto-fill, minmax(8.5rem, 1fr));
+  gap: 0.6rem;
+  margin: 0;
+  padding: 0;
+  list-style: none;
+}
+
+.ticket {
+  display: grid;
+  grid-template-rows: auto auto 1.8rem;
+  place-items: center;
+  gap: 0.2rem;
+  width: 100%;
+  padding: 0.8rem 0.25rem 0.5rem;
+  border-radius: 0.5rem;
+  background: var(--manila);
+
+  b { font: 600 1rem var(--font-heading) }
+  .gift { font-size: 2.4rem }
+  .postmark { border-width: 3px; font-size: 0.62rem; rotate: -4deg }
+  &:hover { background: #ead8b0 }
+  &[aria-current=true] { box-shadow: 0 0 0 2px #b99c6a }
+}
 
 /* Small windows */
 

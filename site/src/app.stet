@@ -4,11 +4,13 @@ import widgets/shortcuts
 import ./commands
 import ./panel { Panel }
 import ./play
+import ./postbag { Postbag }
 import ./stage { Stage }
 import ./toolbar { Toolbar }
 import ./words
 
 var keyboard = shortcuts.Listener()
+var shows_postbag = false
 
 live caption: Text = if play.is_unwrapped {
   words.verdict(play.bare_count)
@@ -23,12 +25,19 @@ view Page() {
     class="game light"
     on.keydown={if @keyboard.press(event, commands.all) is some(deed) { commands.run(deed) }}
   >
-    <header><h1><Icon name={icons.snail}/>"Snails on the Parcel"</h1></header>
+    <header>
+      <h1><Icon name={icons.snail}/>"Snails on the Parcel"</h1>
+      <button class="ghost" aria-label="Postbag" on.click={@shows_postbag = true}>
+        <Icon name={icons.boxes}/>
+        <span class="wide-only">"Postbag"</span>
+      </button>
+    </header>
     <Panel/>
     <div class="stage">
       <Stage/>
       <p class="remark" role="status">{@caption}</p>
       <Toolbar/>
     </div>
+    if @shows_postbag { <Postbag on.close={@shows_postbag = false}/> }
   </main>
 }

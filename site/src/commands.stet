@@ -1,6 +1,7 @@
 // What the buttons and the keys do.
 import widgets/shortcuts { Command }
 import ./hand
+import ./making/recipes { ParcelNumber }
 import ./motion
 import ./play
 import ./scene/sight { Arrow }
@@ -51,6 +52,12 @@ pub fn run(deed: Deed) {
     :unwrap => play.unwrap()
     :wrap_again => play.wrap_again()
   }
+}
+
+pub fn open(number: ParcelNumber) {
+  hand.let_go()
+  play.open(number)
+  motion.bring_in_parcel()
 }
 
 fn call(snail: Int) {

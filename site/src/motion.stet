@@ -5,7 +5,7 @@ import ./painting/picture { Picture }
 import ./play
 import ./rules/leading
 import ./scene/camera { Camera, Lens }
-import ./scene/pose { Point, Pose, Vector }
+import ./scene/pose { Point, Pose, Vector, about, direction }
 import ./scene/rig { Rig }
 import ./scene/scene { Scene }
 import ./scene/sight
@@ -25,6 +25,16 @@ live tears = @unwrapping?.tears() else []
 live guide: Guide? = if @is_wrapped { Guide.of(play.board, play.chosen) } else { none }
 
 fn trail_lengths() -> List<F64> { play.board.trails.map(trail => F64(trail.size - 1)) }
+
+// A new parcel comes spinning in from a distance.
+pub fn bring_in_parcel() {
+  home = Camera.facing(play.board.parcel.shape)
+  spun = home.rotation.times(about(direction(:top), 2.0))
+  @rig = Rig(Camera { ..home, rotation: spun, extent: home.extent * 3.0 })
+  @rig.aim(home)
+  @unwrapping = none
+  @distances = trail_lengths()
+}
 
 pub fn paint(pen: Pen, size: Point, seconds: F64) {
   picture = Picture {

@@ -1,7 +1,9 @@
 // The docket beside the parcel, which says who it's for and how each snail is getting on.
 import icons { Icon }
 import ./commands
+import ./making/recipes { ParcelNumber }
 import ./play
+import ./progress { mark_for }
 import ./village { character }
 
 pub view Panel() {
@@ -26,13 +28,18 @@ pub view Panel() {
 
 view Receipt() {
   live villager = village.addressee(play.number)
+  live mark = mark_for(play.board)
 
   <div class="receipt">
     <span class="gift" aria-hidden="true">{@villager.gift}</span>
-    <p class="postmark">
-      if play.bare_count == 0 { "First class" } else { "Delivered" }
-    </p>
+    <p class="postmark mark-{@mark.name}">{@mark.label}</p>
     <q>{village.thanks(@villager)}</q>
+    if ParcelNumber.of(play.number + 1) is some(next) {
+      <button class="primary" autofocus on.click={commands.open(next)}>
+        "Next parcel"
+        <Icon name={icons.arrow_right}/>
+      </button>
+    }
   </div>
 }
 

@@ -1,7 +1,9 @@
 // The parcel that's being played, and the moves on it.
+import storage
 import extra/undo
 import ./making/puzzle { Puzzle }
 import ./making/recipes { ParcelNumber }
+import ./progress { Progress }
 import ./rules/board { Board }
 import ./rules/grid { Square }
 import ./rules/hint
@@ -9,9 +11,12 @@ import ./rules/leading
 import ./village { character }
 import ./words
 
-pub var number: ParcelNumber = 1
+live saved = storage.slot("progress", Progress {}, on.outside_change: follow_other_tab())
+pub live progress = @saved.value
+
+pub var number: ParcelNumber = @progress.current
 var puzzle = Puzzle.numbered(@number)
-pub var board = @puzzle.solution.cleared()
+pub var board = @progress.restore(@number, @puzzle.solution)
 
 // The snail that's being led.
 pub var chosen = 0
@@ -32,6 +37,30 @@ pub live bare_count = @board.bare_count()
 pub live can_hint = @board.trails != @puzzle.solution.trails
 pub live can_undo = @history.can_undo()
 pub live has_begun = @board.trails.any(trail => trail.size > 1)
+
+pub fn open(wanted: ParcelNumber) {
+  @number = wanted
+  @puzzle = Puzzle.numbered(wanted)
+  @chosen = 0
+  @saved.change(it => it.current = wanted)
+  load_trails()
+}
+
+fn load_trails() {
+  @board = @progress.restore(@number, @puzzle.solution)
+  @before_move = none
+  @history.clear()
+  wrap_again()
+}
+
+fn follow_other_tab() {
+  if @progress.restore(@number, @puzzle.solution).trails != @board.trails { load_trails() }
+}
+
+fn save_trails() {
+  (played, trails) = (@number, @board)
+  @saved.change(it => it.record(played, trails))
+}
 
 pub fn choose(snail: Int) {
   @chosen = snail
@@ -66,6 +95,7 @@ pub fn end_move() {
   before = @before_move.take() else return
   if before.trails == @board.trails { return }
   @history.record(before)
+  save_trails()
   unwrap()
 }
 
@@ -77,7 +107,9 @@ pub fn wrap_again() {
 }
 
 pub fn undo_move() {
-  if @history.undo(edit @board) { @remark = "" }
+  if not @history.undo(edit @board) { return }
+  @remark = ""
+  save_trails()
 }
 
 pub fn take_hint() {

@@ -1,7 +1,8 @@
 // Steps for the page tests to share. They aim at a parcel as it's first shown.
-import test_tabs { BrowserTab, css, open_tab, wait }
+import test_tabs { BrowserTab, css, open_blank_tab, wait }
 import vectors { vec2 }
 import ./making/puzzle { Puzzle }
+import ./making/recipes { ParcelNumber }
 import ./rules/board { Board }
 import ./rules/grid { Square }
 import ./rules/samples { square }
@@ -12,11 +13,13 @@ import ./scene/sight { turn_to_show }
 
 pub data Player { tab: BrowserTab, solution: Board, lens: Lens }
 
-pub fn Player.new() -> Player {
-  tab = open_tab("/")
+pub fn Player.new(number: ParcelNumber = 1) -> Player {
+  tab = open_blank_tab()
+  if number > 1 { tab.store(:local, "progress", "\{\"current\":{number}}") }
+  tab.visit("/")
   tab.set_frame_rate(5)
   wait(400ms)
-  solution = Puzzle.numbered(1).solution
+  solution = Puzzle.numbered(number).solution
   box = tab.bounding_box(css("canvas"))
   Player {
     tab,

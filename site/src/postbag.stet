@@ -1,0 +1,66 @@
+// The dialog for choosing a parcel, a round at a time.
+import icons { Icon }
+import widgets/dialog { Dialog }
+import ./commands
+import ./making/recipes { ParcelNumber, last_parcel, recipe_for, round_size }
+import ./play
+import ./village
+
+const round_count = last_parcel / round_size
+
+pub view Postbag(on.close) {
+  var round = play.number.ceil_div(round_size)
+
+  <Dialog class="postbag" aria-label="The postbag" on.close={on.close()}>
+    <header>
+      <h2>"Round {@round} of {round_count}"</h2>
+      <button
+        class="ghost icon"
+        aria-label="Earlier round"
+        disabled={@round == 1}
+        on.click={@round -= 1}
+      >
+        <Icon name={icons.chevron_left}/>
+      </button>
+      <button
+        class="ghost icon"
+        aria-label="Later round"
+        disabled={@round == round_count}
+        on.click={@round += 1}
+      >
+        <Icon name={icons.chevron_right}/>
+      </button>
+      <button class="ghost icon" aria-label="Close" on.click={on.close()}>
+        <Icon name={icons.x}/>
+      </button>
+    </header>
+    <ol>
+      for number in (@round - 1) * round_size + 1..=@round * round_size {
+        <li><Ticket number={ParcelNumber(number)} on.pick={on.close()}/></li>
+      }
+    </ol>
+  </Dialog>
+}
+
+view Ticket(number: ParcelNumber, on.pick) {
+  live villager = village.addressee(number)
+  live mark = play.progress.mark(number)
+
+  <button
+    class="plain ticket"
+    aria-current={number == play.number}
+    autofocus={number == play.number}
+    on.click={
+      commands.open(number)
+      on.pick()
+    }
+  >
+    <span class="gift" aria-hidden="true">
+      if @mark.is_earned() { {@villager.gift} } else { "📦" }
+    </span>
+    <b>"{number}. {@villager.title}"</b>
+    <small class="mark-{@mark.name}" class.postmark={@mark.is_earned()}>
+      if @mark == :waiting { "{recipe_for(number).snail_count} snails" } else { {@mark.label} }
+    </small>
+  </button>
+}

@@ -1,0 +1,60 @@
+import test_tabs { css, open_tab }
+import ./player { Player, poppy_way }
+
+with test_tabs
+
+test "the postbag shows how far each parcel has got" {
+  set_time_limit(2m)
+  tab = Player().tab
+  for _ in 0..3 { tab.click("Hint") }
+  tab.click("Next parcel")
+  expect tab.texts(css("hgroup")) == ["Parcel 2 For Mr. Crumb"] and tab.is_disabled("Undo")
+  tab.click("Hint")
+  tab.click("Postbag")
+  expect tab.texts(css(".ticket small"))[..4]
+    == ["First class", "On its way", "4 snails", "5 snails"]
+  tab.click("Later round")
+  tab.click(css(".ticket", showing: "24. Postie Frank"))
+  tab.reload()
+  expect tab.texts(css("hgroup")) == ["Parcel 24 For Postie Frank"]
+    and tab.count(css(".snail")) == 8
+}
+
+test "trails are kept through a reload, and a visit to another parcel" {
+  set_time_limit(2m)
+  player = Player()
+  player.drag(poppy_way[..4])
+  player.tab.reload()
+  expect player.tally() == ["0 of 3", "50"]
+  for name in ["Miss Wren", "Mrs. Thimble"] {
+    player.tab.click("Postbag")
+    player.tab.click(css(".ticket", showing: name))
+  }
+
+  expect player.tally() == ["0 of 3", "50"]
+}
+
+test "two tabs on one parcel share its trails, and neither can undo the other's" {
+  set_time_limit(2m)
+  (one, other) = (Player(), Player())
+  one.tab.click("Hint")
+  other.tab.click("Hint")
+  expect one.tally()[0] == "2 of 3" and one.tab.is_disabled("Undo")
+}
+
+test "the last parcel has no next one" {
+  set_time_limit(2m)
+  player = Player(number: 120)
+  for _ in 0..8 { player.tab.press("h") }
+  expect player.tally() == ["8 of 8", "0"] and not player.tab.is_visible("Next parcel")
+}
+
+test "the game goes on if what's saved is damaged, or nothing can be saved" {
+  set_time_limit(2m)
+  player = Player()
+  player.tab.store(:local, "progress", `{"current":9000}`)
+  player.tab.reload()
+  player.tab.set_storage_full(true)
+  player.tab.press("h")
+  expect player.tally()[0] == "1 of 3"
+}

@@ -1,0 +1,18 @@
+import ./making/puzzle { Puzzle }
+import ./rules/samples { front, letter }
+
+test "trails read back as they were saved, and starting over keeps the postmark" {
+  solution = Puzzle.numbered(8).solution
+  var progress = Progress {}
+  progress.record(8, solution)
+  expect json.decode<Progress>(json.encode(progress)).restore(8, solution) == solution
+  progress.record(8, solution.cleared())
+  expect progress.restore(8, solution) == solution.cleared()
+  expect progress.mark(8) == :first_class and progress.mark(7) == :waiting
+}
+
+test "a saved trail that breaks a rule stops there, and one with no snail is ignored" {
+  var progress = Progress {}
+  progress.entries[1] = Entry { trails: [[0, 0, 1], [3], [0]] }
+  expect progress.restore(1, letter()).trails == [[front(0, 2), front(1, 2)], [front(0, 0)]]
+}
