@@ -5,7 +5,7 @@ import ./painting/picture { Picture }
 import ./play
 import ./rules/leading
 import ./scene/camera { Camera, Lens }
-import ./scene/pose { Point, Pose, Vector, about, direction }
+import ./scene/pose { Point, Pose, about, direction }
 import ./scene/rig { Rig }
 import ./scene/scene { Scene }
 import ./scene/sight
@@ -55,8 +55,9 @@ pub fn paint(pen: Pen, size: Point, seconds: F64) {
 // While a snail is held, the parcel turns about it.
 pub fn advance(seconds: F64, size: Point, is_snail_held: Bool) {
   move_paper(seconds, size)
-  pivot: Vector? = if is_snail_held { Pose.of(play.head).center } else { none }
-  @rig.advance(seconds, pivot: pivot)
+  head = Pose.of(play.head).center
+  if @is_wrapped { @rig.keep_in_frame(head) }
+  @rig.advance(seconds, pivot: if is_snail_held { head } else { none })
   for snail, length in trail_lengths() {
     speed = 4.0 + 9.0 * max(length - @distances[snail], 0.0)
     @distances[snail] = min(@distances[snail] + speed * seconds, length)

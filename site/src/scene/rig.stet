@@ -73,6 +73,11 @@ pub fn Rig.zoom_by(edit self, factor: F64) {
   @goal.extent = @home.extent / @zoom
 }
 
+// Shifts toward a place, by just enough that the zoom can't push it off the canvas.
+pub fn Rig.keep_in_frame(edit self, place: Vector) {
+  @goal.focus = @home.focus.mix(place, 1.0 - 1.0 / @zoom)
+}
+
 // The parcel's axis that points most nearly up the canvas, as the viewer sees it. One that's seen
 // nearly end-on doesn't count.
 fn Rig.upright_axis(self) -> Vector {

@@ -33,6 +33,18 @@ test "a parcel that's straight isn't straightened again" {
   expect is_near(rig.goal.rotation.rotate(direction(:top)), once)
 }
 
+test "a place that's kept in frame stays put as the camera zooms in" {
+  home = Camera.facing(doorstep())
+  (place, size) = (vec3(2.0, 0.5, 1.0), vec2(600.0, 400.0))
+  var rig = Rig(home)
+  rig.zoom_by(2.0)
+  rig.keep_in_frame(place)
+  rig.advance(5.0)
+  (before, after) = (Lens(home, size), Lens(rig.camera, size))
+  expect after.scale.is_near(2.0 * before.scale, 0.001)
+  expect (after.project(place) - before.project(place)).length() < 0.001
+}
+
 test "turning the parcel over looks at it from the opposite side" {
   var rig = Rig(Camera.facing(doorstep()))
   rig.flip()
