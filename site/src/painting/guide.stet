@@ -6,9 +6,9 @@ import ../rules/board { Board }
 import ../rules/grid { Square }
 import ../rules/leading
 import ../scene/camera { Lens }
-import ../scene/pose { Pose }
+import ../scene/pose { Point, Pose }
 import ../village { Character, character }
-import ./pen { Pen, dot, lit, stroke_with, trace_circle }
+import ./pen { Pen, dot, fill_with, lit, stroke_with, trace_circle }
 import ./postage { paint_emblem }
 
 pub data Guide { who: Character, head: Square, steps: List<Square>, stamp: Square }
@@ -44,5 +44,17 @@ pub fn Guide.mark_hidden_stamp(self, pen: Pen, lens: Lens, squares: [Square]) {
   pen.set_line_dash([4, 4])
   stroke_with(pen, "white", 2.0)
   paint_emblem(pen, @who, center, 0.11 * lens.scale)
+  paint_caption(pen, "far side", center + vec2(0.0, 0.2 * lens.scale + 12.0))
   pen.restore()
+}
+
+fn paint_caption(pen: Pen, caption: Str, center: Point) {
+  pen.font = "11px sans-serif"
+  pen.text_align = :center
+  width = pen.measure_text(caption).width + 10.0
+  pen.begin_path()
+  pen.round_rect(center.x - width / 2.0, center.y - 8.0, width, 16, 8)
+  fill_with(pen, "#173d3b")
+  pen.fill_style = "white"
+  pen.fill_text(caption, center.x, center.y + 4.0)
 }

@@ -26,7 +26,7 @@ pub fn paint_paper(pen: Pen, patch: Patch, number: Int, light: F64) {
 }
 
 table crease(fold: Fold) -> (F64, F64) {
-  :flat  => (0.86, 0.024)
+  :flat  => (0.82, 0.024)
   :brink => (1.14, 0.036)
   :nook  => (0.6, 0.036)
 }

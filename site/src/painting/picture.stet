@@ -135,8 +135,12 @@ fn Picture.paint_outside(self, pen: Pen, number: Int, smear: Smear?) {
   }
 
   for i, border in patch.borders {
-    if @is_tied() and border.is_taut { twine.paint_taut(pen, i, light) }
-    if not @is_tied() and @tears[number].has(i) { sheet.paint_tear(pen, i) }
+    match border.string {
+      _ if not @is_tied() => if @tears[number].has(i) { sheet.paint_tear(pen, i) }
+      some(:taut) => twine.paint_taut(pen, i, light)
+      some(:slack) => twine.paint_way_under(pen, i)
+      none => {}
+    }
   }
 }
 

@@ -5,7 +5,7 @@ import math { pi }
 import ../scene/camera { Lens }
 import ../scene/pose { Point, Pose, compass }
 import ./paper { along_border }
-import ./pen { Pen, dot, line, lit, sample }
+import ./pen { Pen, dot, fill_with, line, lit, sample, trace_line }
 
 const thickness = 0.1
 
@@ -13,6 +13,14 @@ const thickness = 0.1
 pub fn paint_taut(pen: Pen, border: Int, light: F64) {
   line(pen, along_border(border, inset: 0.05), "rgb(60 30 5 / 0.18)", 0.1)
   paint_strand(pen, along_border(border), 1.0, light)
+}
+
+// An arch is hard to make out when it's seen end-on, so an arrow on the paper points under it. The
+// pen is set to the square.
+pub fn paint_way_under(pen: Pen, border: Int) {
+  (outward, sideways) = (compass[border], compass[border].perpendicular() * 0.17)
+  trace_line(pen, [outward * 0.24 - sideways, outward * 0.45, outward * 0.24 + sideways])
+  fill_with(pen, "rgb(255 252 240 / 0.9)")
 }
 
 // The pen is set to the canvas. The arch leans to one side, so that it shows from above as well.

@@ -4,7 +4,7 @@ import ../rules/parcel { Parcel, Tension }
 import ../rules/shape { Fold, Shape }
 
 // Where the string is slack, just one of the border's two squares has its arch.
-pub data Border { fold: Fold, is_taut: Bool, has_arch: Bool, is_taped: Bool }
+pub data Border { fold: Fold, string: Tension?, has_arch: Bool, is_taped: Bool }
 
 // The borders are in the order of the square's headings.
 pub data Patch { square: Square, carton: Int, borders: List<Border>, stamp: Int? }
@@ -21,11 +21,11 @@ pub fn patches_of(parcel: Parcel) -> List<Patch> {
 
 fn border(parcel: Parcel, square: Square, heading: Side) -> Border {
   shape = parcel.shape
-  is_slack = parcel.string.get(square.edge(heading)) == Tension.slack
+  string = parcel.string.get(square.edge(heading))
   Border {
     fold: shape.fold_at(square, heading),
-    is_taut: parcel.is_taut(square, heading),
-    has_arch: is_slack and heading is :right | :top | :front,
+    string,
+    has_arch: string == Tension.slack and heading is :right | :top | :front,
     is_taped: carton_under(shape, square) != carton_under(shape, shape.across(square, heading)),
   }
 }
