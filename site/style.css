@@ -199,6 +199,13 @@ dialog { width: min(44rem, 100vw - 1.5rem); max-width: none; background: var(--e
 dialog > header { display: flex; flex-direction: row; align-items: center }
 dialog h2 { margin: 0 auto 0 0; font-size: 1.5rem }
 
+.help {
+  --column-width: 11rem;
+
+  h3 { margin: 0; font-size: 1.15rem }
+  ul { margin: 0; padding-left: 1.1rem }
+}
+
 .postbag ol {
   display: grid;
   grid-template-columns: repeat(auto-fill, minmax(8.5rem, 1fr));

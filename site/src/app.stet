@@ -2,6 +2,7 @@
 import icons { Icon }
 import widgets/shortcuts
 import ./commands
+import ./help { Help }
 import ./panel { Panel }
 import ./play
 import ./postbag { Postbag }
@@ -11,6 +12,7 @@ import ./words
 
 var keyboard = shortcuts.Listener()
 var shows_postbag = false
+var shows_help = false
 
 live caption: Text = if play.is_unwrapped {
   words.verdict(play.bare_count)
@@ -31,6 +33,10 @@ view Page() {
         <Icon name={icons.boxes}/>
         <span class="wide-only">"Postbag"</span>
       </button>
+      <button class="ghost" aria-label="How to play" on.click={@shows_help = true}>
+        <Icon name={icons.circle_question_mark}/>
+        <span class="wide-only">"How to play"</span>
+      </button>
     </header>
     <Panel/>
     <div class="stage">
@@ -39,5 +45,6 @@ view Page() {
       <Toolbar/>
     </div>
     if @shows_postbag { <Postbag on.close={@shows_postbag = false}/> }
+    if @shows_help { <Help on.close={@shows_help = false}/> }
   </main>
 }

@@ -81,3 +81,13 @@ test "each hint brings a snail home and can be undone, and all of them cover the
   expect player.tally() == ["3 of 3", "0"]
   expect player.tab.texts(css(".postmark")) == ["First class"]
 }
+
+test "the keys leave the parcel alone while the help is open" {
+  player = Player()
+  player.tab.click("How to play")
+  player.tab.press("left")
+  expect player.tally() == ["0 of 3", "53"]
+  player.tab.press("escape")
+  player.tab.press("left")
+  expect player.tally() == ["0 of 3", "52"]
+}

@@ -1,0 +1,40 @@
+// The dialog that explains the game.
+import icons { Icon }
+import widgets/dialog { Dialog }
+import widgets/shortcuts
+import ./commands
+
+pub view Help(on.close) {
+  <Dialog class="help" aria-label="How to play" on.close={on.close()}>
+    <header>
+      <h2>"How to play"</h2>
+      <button class="ghost icon" aria-label="Close" on.click={on.close()}>
+        <Icon name={icons.x}/>
+      </button>
+    </header>
+    <p>"The village snails love stamp glue. Lead each one to the stamp that matches its shell."</p>
+    <div class="columns">
+      <section class="wide">
+        <h3>"The rules"</h3>
+        <ul>
+          <li>"Trails go over edges and round corners, but never meet."</li>
+          <li>"Keep off the address, and off other snails' stamps."</li>
+          <li>"Pass the string only under its slack loops, which have white arrows."</li>
+          <li>"Any parcel can be solved with no square left bare. That's first class."</li>
+        </ul>
+        <h3>"With a mouse or a finger"</h3>
+        <ul>
+          <li>"Drag a snail to lead it, or tap a square near it."</li>
+          <li>"Hold it at an edge, and the parcel turns to show the way on."</li>
+          <li>"Drag back, or tap a trail, to shorten it."</li>
+          <li>"Drag anywhere else to turn the parcel. Pinch or scroll to zoom."</li>
+          <li>"To find a snail, pick its stamp from the list."</li>
+        </ul>
+      </section>
+      <section class="wide-only">
+        <h3>"With the keys"</h3>
+        <shortcuts.Sheet commands={commands.all}/>
+      </section>
+    </div>
+  </Dialog>
+}
