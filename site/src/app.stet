@@ -6,6 +6,7 @@ import ./help { Help }
 import ./panel { Panel }
 import ./play
 import ./postbag { Postbag }
+import ./sound
 import ./stage { Stage }
 import ./toolbar { Toolbar }
 import ./words
@@ -36,6 +37,9 @@ view Page() {
       <button class="ghost" aria-label="How to play" on.click={@shows_help = true}>
         <Icon name={icons.circle_question_mark}/>
         <span class="wide-only">"How to play"</span>
+      </button>
+      <button class="ghost" aria-label="Sound" aria-pressed={sound.is_on} on.click={sound.toggle()}>
+        <Icon name={if sound.is_on { icons.volume_2 } else { icons.volume_x }}/>
       </button>
     </header>
     <Panel/>

@@ -91,3 +91,11 @@ test "the keys leave the parcel alone while the help is open" {
   player.tab.press("left")
   expect player.tally() == ["0 of 3", "52"]
 }
+
+test "the sound stays off after a reload" {
+  tab = Player().tab
+  expect tab.attribute("Sound", "aria-pressed") == "true"
+  tab.click("Sound")
+  tab.reload()
+  expect tab.attribute("Sound", "aria-pressed") == "false"
+}

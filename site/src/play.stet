@@ -8,6 +8,7 @@ import ./rules/board { Board }
 import ./rules/grid { Square }
 import ./rules/hint
 import ./rules/leading
+import ./sound
 import ./village { character }
 import ./words
 
@@ -70,15 +71,11 @@ pub fn choose(snail: Int) {
 // This is part of a move, which goes on until `end_move`.
 pub fn lead_to(square: Square) {
   begin_move()
-  name = character(@chosen).title
+  from = @head
   refusal = leading.lead(edit @board, @chosen, square)
-  @remark = if @board.is_home(@chosen) {
-    "{name} has reached the stamp. Delicious!"
-  } else if refusal is some(reason) {
-    "{name} {words.excuse(reason)}"
-  } else {
-    ""
-  }
+  @remark = words.about_step(@board, @chosen, refusal)
+  if @head == from { return }
+  if @board.is_home(@chosen) { sound.arrival() } else { sound.step(@board.trails[@chosen].size) }
 }
 
 // This is part of a move too. It reaches any square of the chosen snail's trail, however far.
@@ -99,7 +96,10 @@ pub fn end_move() {
   unwrap()
 }
 
-pub fn unwrap() { @is_unwrapped = @board.is_solved() }
+pub fn unwrap() {
+  @is_unwrapped = @board.is_solved()
+  if @is_unwrapped { sound.fanfare() }
+}
 
 pub fn wrap_again() {
   @is_unwrapped = false

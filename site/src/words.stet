@@ -2,7 +2,14 @@
 import ./rules/board { Board, Refusal }
 import ./village { character }
 
-pub table excuse(refusal: Refusal) -> Str {
+// This is empty for an ordinary step.
+pub fn about_step(board: Board, snail: Int, refusal: Refusal?) -> Text {
+  name = character(snail).title
+  if board.is_home(snail) { return "{name} has reached the stamp. Delicious!" }
+  if refusal is some(reason) { "{name} {excuse(reason)}" } else { "" }
+}
+
+table excuse(refusal: Refusal) -> Str {
   :already_home => "is busy licking the stamp."
   :too_far      => "can't get that far at once."
   :taut_string  => "can't get under taut string. Look for a slack loop."
