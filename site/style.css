@@ -34,6 +34,8 @@ h2, h3 { font-family: var(--font-heading) }
   background: var(--airmail) bottom / 100% 7px no-repeat;
 }
 
+.game > header button:not(:hover) { background: none }
+
 h1 {
   display: flex;
   align-items: center;
@@ -203,7 +205,8 @@ dialog h2 { margin: 0 auto 0 0; font-size: 1.5rem }
   --column-width: 11rem;
 
   h3 { margin: 0; font-size: 1.15rem }
-  ul { margin: 0; padding-left: 1.1rem }
+  ul { margin: 0.4rem 0 1.4rem; padding-left: 1.1rem }
+  li { margin-block: 0.5rem }
 }
 
 .postbag ol {
@@ -244,12 +247,16 @@ dialog h2 { margin: 0 auto 0 0; font-size: 1.5rem }
 @media (max-width: 820px) and (orientation: portrait) {
   .game { grid-template: "header" auto "stage" minmax(0, 1fr) "panel" auto / minmax(0, 1fr) }
   .game > header { gap: 0; padding-inline: 0.75rem 0.25rem }
+  .game > header button { padding-inline: 0.6rem }
   h1 { font-size: clamp(1rem, 5.2vw, 1.5rem) }
 
   .panel { display: grid; grid-template-columns: 1fr auto; gap: 0.5rem; padding: 0.6rem 0.75rem }
+  .tally { grid-area: 1 / 2; gap: 0.75rem; padding: 0; border: 0; text-align: right }
+}
+
+@media (max-width: 820px) and (orientation: portrait), (max-height: 520px) {
   .panel h2, .tally dd { font-size: 1.1rem; line-height: 1.3 }
   .panel hgroup p, .tally dt { font-size: 0.6rem; letter-spacing: 0.04em }
-  .tally { grid-area: 1 / 2; gap: 0.75rem; padding: 0; border: 0; text-align: right }
 
   .roster { grid-column: 1 / -1; display: flex; justify-content: center }
   .roster li { flex: 0 1 3.2rem; min-width: 0 }
@@ -260,7 +267,17 @@ dialog h2 { margin: 0 auto 0 0; font-size: 1.5rem }
 
   .receipt { grid-column: 1 / -1; gap: 0.5rem 0.75rem; padding: 0.6rem 0.75rem }
   .receipt q { grid-area: 1 / 2; font-size: 1rem }
-  .receipt button { grid-column: 2 }
+  .receipt button { grid-column: 2; padding-inline: 0.25rem }
   .gift { justify-self: center; font-size: 2.6rem }
   .postmark { font-size: 0.7rem }
+}
+
+@media (max-height: 520px) and (orientation: landscape) {
+  .game { grid-template: "header stage" auto "panel stage" minmax(0, 1fr) / 17rem minmax(0, 1fr) }
+  .game > header { gap: 0; padding-inline: 0.75rem 0 }
+  .game > header :is(h1 svg, span) { display: none }
+  .game > header button { padding-inline: 0.5rem }
+  h1 { font-size: 1rem }
+  .panel { gap: 0.5rem; padding: 0.75rem }
+  .remark { height: 2.4em; font-size: 0.85rem }
 }

@@ -99,3 +99,19 @@ test "the sound stays off after a reload" {
   tab.reload()
   expect tab.attribute("Sound", "aria-pressed") == "false"
 }
+
+test "the busiest parcel fits a small phone, either way up" {
+  set_time_limit(2m)
+  tab = Player(number: 12).tab
+  for (width, height) in [(340, 640), (640, 340)] {
+    tab.resize(width, height)
+    expect not tab.overflows_horizontally(css("html, header, .tools"))
+    canvas = tab.bounding_box(css("canvas"))
+    expect min(canvas.width, canvas.height) > 220.0
+  }
+}
+
+test "the page stands up to random steps" {
+  set_time_limit(3m)
+  Player().tab.run_random_steps(40)
+}

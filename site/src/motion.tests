@@ -1,4 +1,5 @@
 import test_tabs { css, wait }
+import vectors
 import ./player { Player, basil_way, bertie_stamp, bertie_way, blue, green, poppy_way, red }
 import ./rules/samples { square }
 
@@ -44,4 +45,14 @@ test "an unwrapped parcel can't be changed until it's wrapped up again" {
   player.tab.click("Undo")
   expect player.tally() == ["2 of 3", "45"]
   expect not player.tab.is_visible("Unwrap")
+}
+
+test "with reduced motion, a turn is over by the next frame" {
+  var player = Player()
+  player.tab.set_reduced_motion(true)
+  player.tab.click("Turn left")
+  wait(250ms)
+  player.lens.camera.rotation =
+    player.lens.camera.rotation.times(about(direction(:top), -pose.quarter_turn))
+  expect player.sees(poppy_way[6], red, spot: vectors.vec2(-0.23, 0.23))
 }

@@ -7,6 +7,10 @@ import ./motion
 import ./play
 import ./scene/pose { Point }
 
+// For someone who prefers reduced motion, a frame counts as this many seconds, so that each
+// movement is over at once.
+const time_to_settle = 10.0
+
 pub view Stage() {
   <canvas
     role="img"
@@ -27,10 +31,12 @@ fn animate(canvas: HTMLCanvasElement) {
   loop {
     now = await Window.next_frame()
     size = wipe(canvas, pen)
+    is_calm = Window.matches_media("(prefers-reduced-motion: reduce)")
 
     // A hidden tab gets no frames, so a long gap counts as a short one.
-    motion.advance(min(now - last_frame, 250.0) / 1000.0, size, hand.is_snail_held)
-    motion.paint(pen, size, now / 1000.0)
+    seconds = if is_calm { time_to_settle } else { min(now - last_frame, 250.0) / 1000.0 }
+    motion.advance(seconds, size, hand.is_snail_held)
+    motion.paint(pen, size, if is_calm { 0.0 } else { now / 1000.0 })
     last_frame = now
   }
 }
