@@ -14,8 +14,13 @@ pub fn lead(edit board: Board, snail: Int, target: Square) -> Refusal? {
   if ways.is_empty() { return :too_far }
   if back_up(edit board, snail, target) { return none }
 
+  // A way over the snail's own stamp ends there, so it's tried last.
+  stamp = board.parcel.snails[snail].stamp
   var refusals = List<Refusal>()
-  for way in ways { refusals.push(walk(edit board, snail, way) else return none) }
+  for way in ways.sorted_by(one => one.has(stamp)) {
+    last = way.find(stamp) else (way.size - 1)
+    refusals.push(walk(edit board, snail, way[..last + 1]) else return none)
+  }
 
   refusals[0]
 }

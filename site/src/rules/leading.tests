@@ -21,6 +21,12 @@ test "leading a snail back along its trail shortens it, even from its stamp" {
   expect board.trails[0] == [front(0, 2), front(1, 2), front(1, 1)]
 }
 
+test "a snail that's led past its stamp stops there" {
+  var board = letter()
+  expect lead(edit board, 1, front(1, 1)) is none
+  expect board.trails[1] == [front(0, 0), front(1, 0)]
+}
+
 test "the open steps leave out the address" {
   expect open_steps(letter(), 0) == [front(1, 2), square(0, 2, 0, :left), square(0, 2, 0, :top)]
 }
