@@ -20,7 +20,8 @@ var distances: List<F64> = trail_lengths()
 
 pub live scene = Scene.of(play.board)
 pub live is_wrapped = @unwrapping is none and not play.is_unwrapped
-live poses = @unwrapping?.poses() else @scene.squares().map(Pose.of)
+live wrapped_poses = @scene.squares().map(Pose.of)
+live poses = @unwrapping?.poses() else @wrapped_poses
 live tears = @unwrapping?.tears() else []
 live guide: Guide? = if @is_wrapped { Guide.of(play.board, play.chosen) } else { none }
 
@@ -56,7 +57,7 @@ pub fn paint(pen: Pen, size: Point, seconds: F64) {
 pub fn advance(seconds: F64, size: Point, is_snail_held: Bool) {
   move_paper(seconds, size)
   head = Pose.of(play.head).center
-  if @is_wrapped { @rig.keep_in_frame(head) }
+  if @is_wrapped { @rig.reframe(whole_parcel(), head) }
   @rig.advance(seconds, pivot: if is_snail_held { head } else { none })
   for snail, length in trail_lengths() {
     speed = 4.0 + 9.0 * max(length - @distances[snail], 0.0)
@@ -77,9 +78,7 @@ fn move_paper(seconds: F64, size: Point) {
   }
 }
 
-fn whole_parcel() -> Camera {
-  Camera { ..Camera.facing(play.board.parcel.shape), rotation: @rig.goal.rotation }
-}
+fn whole_parcel() -> Camera { Camera.around(@wrapped_poses, @rig.goal.rotation) }
 
 // A drag across the canvas's shorter side rolls the parcel a little over halfway round. Once it's
 // unwrapped, a drag slides the paper instead.

@@ -52,7 +52,7 @@ test "with reduced motion, a turn is over by the next frame" {
   player.tab.set_reduced_motion(true)
   player.tab.click("Turn left")
   wait(250ms)
-  player.lens.camera.rotation =
-    player.lens.camera.rotation.times(about(direction(:top), -pose.quarter_turn))
+  turned = player.lens.camera.rotation.times(about(direction(:top), -pose.quarter_turn))
+  player.lens.camera = Camera.around(player.solution.parcel.shape.squares().map(Pose.of), turned)
   expect player.sees(poppy_way[6], red, spot: vectors.vec2(-0.23, 0.23))
 }

@@ -6,24 +6,32 @@ import ../rules/grid { Square }
 import ../rules/shape { Shape }
 import ./pose { Point, Pose, Rotation, Vector, about, direction }
 
+// This leaves room for half a square, and for a snail that stands on it.
+const margin = 1.0
+
 // `focus` is at the middle of the canvas, and at least `extent` squares fit across and down it.
 pub data Camera { rotation: Rotation, focus: Vector, extent: Point }
 
-// Shows the front, the top and the right, with room for the parcel to turn any way.
+// Shows the front, the top and the right.
 pub fn Camera.facing(shape: Shape) -> Camera {
-  centers = shape.squares().map(square => Pose.of(square).center)
-  (low, high) = bounds(centers)
-  focus = low.mix(high, 0.5)
-  radius = (centers.map(center => (center - focus).length()).max() else 0.0) + 0.75
   rotation = about(direction(:right), 0.5).times(about(direction(:top), -0.6))
-  Camera { rotation, focus, extent: vec2(radius, radius) * 2.0 }
+  Camera.around(shape.squares().map(Pose.of), rotation)
+}
+
+// Frames a wrapped parcel, but keeps back from its narrow end, or it would lurch about as it
+// turned.
+pub fn Camera.around(poses: [Pose], rotation: Rotation) -> Camera {
+  (low, high) = bounds(poses.map(pose => pose.center))
+  least = (high - low).length() * 0.85
+  close_up = Camera.framing(poses, rotation)
+  Camera { ..close_up, extent: close_up.extent.max(vec2(least, least)) }
 }
 
 // Comes as close as it can to squares that are seen at this rotation.
 pub fn Camera.framing(poses: [Pose], rotation: Rotation) -> Camera {
   (low, high) = bounds(poses.map(pose => rotation.rotate(pose.center)))
   focus = rotation.inverse().rotate(low.mix(high, 0.5))
-  Camera { rotation, focus, extent: (high - low).xy() + 2.2 }
+  Camera { rotation, focus, extent: (high - low).xy() + 2.0 * margin }
 }
 
 fn bounds(places: [Vector]) -> (Vector, Vector) {

@@ -9,7 +9,7 @@ import ./pose { Point, Rotation, Vector, about, direction, quarter_turn }
 const easing_rate = 6.5
 const closest_zoom = 2.5
 
-// `home` is the goal before any turning or zooming.
+// `home` is the goal before any zooming.
 pub type Rig {
   pub readonly camera: Camera,
   pub readonly goal: Camera,
@@ -73,8 +73,10 @@ pub fn Rig.zoom_by(edit self, factor: F64) {
   @goal.extent = @home.extent / @zoom
 }
 
-// Shifts toward a place, by just enough that the zoom can't push it off the canvas.
-pub fn Rig.keep_in_frame(edit self, place: Vector) {
+// Takes another home but keeps the zoom, which closes in on `place`.
+pub fn Rig.reframe(edit self, home: Camera, place: Vector) {
+  @home = home
+  @goal.extent = home.extent / @zoom
   @goal.focus = @home.focus.mix(place, 1.0 - 1.0 / @zoom)
 }
 

@@ -38,7 +38,7 @@ test "a place that's kept in frame stays put as the camera zooms in" {
   (place, size) = (vec3(2.0, 0.5, 1.0), vec2(600.0, 400.0))
   var rig = Rig(home)
   rig.zoom_by(2.0)
-  rig.keep_in_frame(place)
+  rig.reframe(home, place)
   rig.advance(5.0)
   (before, after) = (Lens(home, size), Lens(rig.camera, size))
   expect after.scale.is_near(2.0 * before.scale, 0.001)
