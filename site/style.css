@@ -241,7 +241,7 @@ dialog h2 { margin: 0 auto 0 0; font-size: 1.5rem }
   .tools { gap: 0.25rem; padding-bottom: 0.5rem }
   .tool { flex: 0 1 5rem; flex-direction: column; gap: 0.15rem; padding: 0.45rem 0; border-radius: 0.6rem; font-size: 0.68rem }
   .tool svg { width: 1.1rem; height: 1.1rem }
-  .remark { font-size: 0.98rem }
+  .remark { height: 3.1em; font-size: 0.98rem }
 }
 
 @media (max-width: 820px) and (orientation: portrait) {

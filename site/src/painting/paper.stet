@@ -14,6 +14,7 @@ pub fn paint_paper(pen: Pen, patch: Patch, number: Int, light: F64) {
   pen.fill_rect(-0.5, -0.5, 1, 1)
   paint_fibers(pen, number)
   for i, border in patch.borders {
+    if border.fold == :nook { paint_nook_shade(pen, i) }
     if border.is_taped {
       line(pen, along_border(i, inset: 0.08), "rgb(255 246 214 / 0.3)", 0.16)
     }
@@ -24,6 +25,17 @@ pub fn paint_paper(pen: Pen, patch: Patch, number: Int, light: F64) {
     line(pen, along_border(i), lit(color, light * shade), width)
   }
 }
+
+fn paint_nook_shade(pen: Pen, border: Int) {
+  shade = pen.create_linear_gradient(compass[border].x / 2.0, compass[border].y / 2.0, 0, 0)
+  shade.add_color_stop(0, "rgb(80 40 10 / 0.3)")
+  shade.add_color_stop(1, "rgb(80 40 10 / 0)")
+  pen.fill_style = shade
+  pen.fill_rect(-0.5, -0.5, 1, 1)
+}
+
+// This goes where the paper turns out of sight, so that it doesn't seem to join what's behind it.
+pub fn paint_outline(pen: Pen, border: Int) { line(pen, along_border(border), "#57361b", 0.06) }
 
 table crease(fold: Fold) -> (F64, F64) {
   :flat  => (0.82, 0.024)

@@ -134,10 +134,17 @@ fn Picture.paint_outside(self, pen: Pen, number: Int, smear: Smear?) {
     postage.paint_address(pen, @scene.address, patch.square, @addressee, light)
   }
 
-  for i, border in patch.borders {
+  if @is_tied() { return @paint_borders(pen, number) }
+  for border in @tears[number] { sheet.paint_tear(pen, border) }
+}
+
+fn Picture.paint_borders(self, pen: Pen, number: Int) {
+  pose = @poses[number]
+  for i, border in @scene.patches[number].borders {
+    falls_away = @lens.nearness(pose.at(compass[i])) < @lens.nearness(pose.center)
+    if border.fold == :brink and falls_away { paper.paint_outline(pen, i) }
     match border.string {
-      _ if not @is_tied() => if @tears[number].has(i) { sheet.paint_tear(pen, i) }
-      some(:taut) => twine.paint_taut(pen, i, light)
+      some(:taut) => twine.paint_taut(pen, i, @light_on(pose))
       some(:slack) => twine.paint_way_under(pen, i)
       none => {}
     }
@@ -146,7 +153,8 @@ fn Picture.paint_outside(self, pen: Pen, number: Int, smear: Smear?) {
 
 // The lamp is over the viewer's left shoulder, and stays there as the parcel turns.
 fn Picture.light_on(self, pose: Pose) -> F64 {
-  0.76 + 0.35 * @lens.camera.rotation.rotate(pose.normal()).dot(vec3(-0.25, 0.58, 0.78)).abs()
+  normal = @lens.camera.rotation.rotate(pose.normal())
+  0.81 + 0.3 * normal.z.sign() * normal.dot(vec3(-0.48, 0.56, 0.68))
 }
 
 fn Picture.paint_shadow(self, pen: Pen) {
