@@ -8,6 +8,8 @@ import ./rules/board { Board }
 import ./rules/grid { Square }
 import ./rules/hint
 import ./rules/leading
+import ./scene/camera { Camera }
+import ./scene/sight { is_in_view }
 import ./sound
 import ./village { character }
 import ./words
@@ -20,7 +22,7 @@ var puzzle = Puzzle.numbered(@number)
 pub var board = @progress.restore(@number, @puzzle.solution)
 
 // The snail that's being led.
-pub var chosen = 0
+pub var chosen = first_to_lead(@board)
 
 // This is about the latest step, and is empty if there's nothing to say.
 pub var remark = ""
@@ -42,9 +44,16 @@ pub live has_begun = @board.trails.any(trail => trail.size > 1)
 pub fn open(wanted: ParcelNumber) {
   @number = wanted
   @puzzle = Puzzle.numbered(wanted)
-  @chosen = 0
   @saved.change(it => it.current = wanted)
   load_trails()
+  @chosen = first_to_lead(@board)
+}
+
+// The best snail to begin with is one that isn't home, and can be seen without turning the parcel.
+fn first_to_lead(fresh: Board) -> Int {
+  shape = fresh.parcel.shape
+  viewpoint = Camera.facing(shape).toward_viewer()
+  fresh.snails().min_by(snail => (fresh.is_home(snail), not is_in_view(shape, fresh.head(snail), viewpoint))) else 0
 }
 
 fn load_trails() {
@@ -121,7 +130,7 @@ pub fn take_hint() {
 }
 
 pub fn start_over() {
-  choose(0)
+  @remark = ""
   begin_move()
   @board = @board.cleared()
   end_move()

@@ -58,3 +58,8 @@ test "the game goes on if what's saved is damaged, or nothing can be saved" {
   player.tab.press("h")
   expect player.tally()[0] == "1 of 3"
 }
+
+// On the eighth parcel, the first three snails start out of sight.
+test "a parcel opens with a snail chosen that can be seen" {
+  expect Player(number: 8).remark().starts_with("Drag Viola")
+}

@@ -45,6 +45,8 @@ pub fn Board.start(take parcel: Parcel) -> Board? {
   Board { parcel, trails }
 }
 
+pub fn Board.snails(self) -> List<Int> { List.filled_by(@trails.size, snail => snail) }
+
 // The square that the snail is on.
 pub fn Board.head(self, snail: Int) -> Square { @trails[snail][@trails[snail].size - 1] }
 
@@ -60,9 +62,7 @@ pub fn Board.is_solved(self) -> Bool {
   true
 }
 
-pub fn Board.home_count(self) -> Int {
-  List.filled_by(@trails.size, snail => snail).count(snail => @is_home(snail))
-}
+pub fn Board.home_count(self) -> Int { @snails().count(snail => @is_home(snail)) }
 
 // The snail whose trail is on the square.
 pub fn Board.trail_at(self, square: Square) -> Int? {

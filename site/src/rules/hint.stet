@@ -5,8 +5,7 @@ import ./leading
 // The chosen snail is helped if it needs it, and otherwise another that isn't home yet. After those
 // come the snails that got home by some other way, since their trails may leave squares bare.
 pub fn snail_to_help(board: Board, solution: Board, chosen: Int) -> Int? {
-  snails = List.filled_by(board.trails.size, snail => snail)
-  astray = snails.filter(snail => board.trails[snail] != solution.trails[snail])
+  astray = board.snails().filter(snail => board.trails[snail] != solution.trails[snail])
   astray.min_by(snail => (board.is_home(snail), snail != chosen))
 }
 
