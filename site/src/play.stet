@@ -53,7 +53,9 @@ pub fn open(wanted: ParcelNumber) {
 fn first_to_lead(fresh: Board) -> Int {
   shape = fresh.parcel.shape
   viewpoint = Camera.facing(shape).toward_viewer()
-  fresh.snails().min_by(snail => (fresh.is_home(snail), not is_in_view(shape, fresh.head(snail), viewpoint))) else 0
+  fresh.snails()
+      .min_by(snail => (fresh.is_home(snail), not is_in_view(shape, fresh.head(snail), viewpoint)))
+    else 0
 }
 
 fn load_trails() {

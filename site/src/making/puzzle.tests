@@ -19,6 +19,10 @@ fn expect_working_trails(solution: Board) {
   covered = solution.trails.flat_map(trail => trail) + parcel.address
   expect covered.size == parcel.shape.squares().size
   expect Set.of(covered) == Set.of(parcel.shape.squares())
+  for square in covered {
+    expect not square.side.headings().any(heading => parcel.shape.is_pinched(square, heading))
+  }
+
   for snail, trail in solution.trails {
     expect trail.first() == parcel.snails[snail].start
       and trail.last() == parcel.snails[snail].stamp

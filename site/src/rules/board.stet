@@ -23,6 +23,10 @@ pub type Board { pub readonly parcel: Parcel, pub readonly trails: List<List<Squ
       @parcel.shape.has_square(square) and not @parcel.address.has(square)
     }
   }
+  // A trail never jumps: each of its squares has an edge in common with the one before.
+  claim every trail in @trails {
+    every i in 1..trail.size { trail[i - 1].shares_an_edge_with(trail[i]) }
+  }
   // Each square of a trail adjoins the one before, with no taut string between them.
   claim every trail in @trails {
     every i in 1..trail.size { @parcel.can_cross(trail[i - 1], trail[i]) }
@@ -117,6 +121,7 @@ pub fn Board.cleared(take self) -> Board {
 // Sends the snail back along its trail, until that has at most `size` squares.
 pub fn Board.shorten(edit self, snail: Int, size: Size) {
   require size >= 1
+  claim @trails[snail] == (old @trails[snail])[..min(size, old @trails[snail].size)]
   claim every other in 0..@trails.size { other == snail or @trails[other] == old @trails[other] }
   claim identical(@parcel, old @parcel)
 

@@ -71,3 +71,9 @@ pub spec fn Square.has_edge(self, edge: Edge) -> Bool {
     @side.is_perpendicular_to(heading) and @edge(heading) == edge
   }
 }
+
+pub spec fn Square.shares_an_edge_with(self, other: Square) -> Bool {
+  any heading: Side {
+    @side.is_perpendicular_to(heading) and other.has_edge(@edge(heading))
+  }
+}
