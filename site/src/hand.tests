@@ -94,3 +94,31 @@ test "two fingers that land on a trail don't cut it" {
   for finger in [1, 2] { player.tab.finger_up(finger: finger) }
   expect player.tab.name_of(css("canvas")) == "The parcel, with 1 of 3 snails on their stamps"
 }
+
+test "the parcel holds still until the snail is led to a brink" {
+  player = Player()
+  player.hold([poppy_start, square(2, 1, 1, :top)])
+  wait(1s)
+  expect not has_turned(player)
+  player.point_at(square(2, 1, 0, :top))
+  wait(1s)
+  expect has_turned(player)
+}
+
+test "spreading two fingers brings the parcel closer" {
+  player = Player()
+  (tab, middle) = (player.tab, player.lens.size / 2.0)
+  beside = player.point_of(square(2, 1, 0, :right)) + vec2(player.lens.scale / 2.0, 0.0)
+  expect tab.color_at(css("canvas"), beside.x, beside.y).a < 255
+  spreads = [(1, -1.0), (2, 1.0)]
+  for (finger, way) in spreads {
+    tab.finger_down(css("canvas"), middle.x + 60.0 * way, 10.0, finger: finger)
+  }
+
+  for (finger, way) in spreads {
+    tab.finger_move(css("canvas"), middle.x + 120.0 * way, 10.0, finger: finger)
+  }
+
+  wait(1s)
+  expect tab.color_at(css("canvas"), beside.x, beside.y).a == 255
+}

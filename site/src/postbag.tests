@@ -63,3 +63,10 @@ test "the game goes on if what's saved is damaged, or nothing can be saved" {
 test "a parcel opens with a snail chosen that can be seen" {
   expect Player(number: 8).remark().starts_with("Drag Viola")
 }
+
+test "a move that's undone stays undone after a reload" {
+  player = Player()
+  for key in ["left", "left", "ctrl+z"] { player.tab.press(key) }
+  player.tab.reload()
+  expect player.tally() == ["0 of 3", "52"]
+}
