@@ -25,7 +25,7 @@ pub fn press(event: PointerEvent) {
   (square, offset) = grabbed(event) else return
   play.choose(play.board.trail_at(square) else return)
   @grip = :touching(square, offset)
-  peek()
+  if square == play.head { peek() }
 }
 
 pub fn move(event: PointerEvent) {
@@ -38,6 +38,7 @@ pub fn move(event: PointerEvent) {
     }
     :touching(square, offset) => {
       play.back_up_to(square)
+      peek()
       follow(event, faded(offset, step))
     }
     :leading(offset) => follow(event, faded(offset, step))

@@ -122,3 +122,11 @@ test "spreading two fingers brings the parcel closer" {
   wait(1s)
   expect tab.color_at(css("canvas"), beside.x, beside.y).a == 255
 }
+
+test "resting on the middle of a trail doesn't turn the parcel to its snail" {
+  player = Player()
+  player.drag([poppy_start, square(2, 1, 1, :top), square(2, 1, 0, :top)])
+  player.hold([poppy_start])
+  wait(1s)
+  expect not has_turned(player)
+}
