@@ -53,9 +53,9 @@ pub fn open(wanted: ParcelNumber) {
 fn first_to_lead(fresh: Board) -> Int {
   shape = fresh.parcel.shape
   viewpoint = Camera.facing(shape).toward_viewer()
-  fresh.snails()
-      .min_by(snail => (fresh.is_home(snail), not is_in_view(shape, fresh.head(snail), viewpoint)))
-    else 0
+  waiting = fresh.snails().filter(snail => not fresh.is_home(snail))
+  in_view = waiting.filter(snail => is_in_view(shape, fresh.head(snail), viewpoint))
+  (in_view + waiting).first() else 0
 }
 
 fn load_trails() {
