@@ -70,3 +70,27 @@ test "a move that's undone stays undone after a reload" {
   player.tab.reload()
   expect player.tally() == ["0 of 3", "52"]
 }
+
+// The first version of the page saved this. The page makes its parcels in JavaScript, where the
+// tests in making/ don't run.
+const old_save = """
+  \{"current":119,"entries":[[119,\{"mark":"first_class","trails":[
+  [2,3,2,2,1,1,0,0,3,3,2,3,2,3,2,3,3,0,0],
+  [2,2,1,1,1,0,0,3],
+  [3,2,2,2,1,1,0,1,0,0],
+  [0,0,0,0,0,1,3,3,3,2,1,1,1,1],
+  [3,2,2,1,1,0,0,0,1,1,1,1,2,1,0,0,0,3,3,1,2,1,1,1,1,0,0,0,0,1,1,2,1],
+  [0,0,1,0,0,3,0,0,0,3,1,1,2,1,3,0,3,3,0,0,1,2,2,3,2],
+  [1,0,0,3,2,3,2,2,2,2,1,1,1,0,0,3,3,0,3,3,0],
+  [0,1,0,0,3,3,3,3,3,0,3,1,1,2,2,2,2,2,3,3]]}]]}
+  """
+
+test "trails that were saved long ago still cover a late parcel" {
+  set_time_limit(2m)
+  player = Player()
+  player.tab.store(:local, "progress", old_save)
+  player.tab.reload()
+  expect player.tally() == ["8 of 8", "0"]
+  player.tab.click("Postbag")
+  expect player.tab.texts(css(".ticket small"))[10..] == ["First class", "8 snails"]
+}
