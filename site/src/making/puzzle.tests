@@ -21,9 +21,10 @@ fn expect_working_trails(solution: Board) {
   covered = solution.trails.flat_map(trail => trail) + parcel.address
   expect covered.size == parcel.shape.squares().size
   expect Set.of(covered) == Set.of(parcel.shape.squares())
-  for square in covered {
-    expect not square.side.headings().any(heading => parcel.shape.is_pinched(square, heading))
-  }
+
+  // Each square has four edges, and shares each with just one other.
+  edges = covered.flat_map(square => square.side.headings().map(heading => square.edge(heading)))
+  expect Set.of(edges).size == 2 * covered.size
 
   for snail, trail in solution.trails {
     expect trail.first() == parcel.snails[snail].start

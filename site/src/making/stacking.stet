@@ -1,7 +1,8 @@
 // Tapes cartons together at random.
 import random { Rng }
+import ../rules/carton { Carton }
 import ../rules/grid { Cube, Square }
-import ../rules/shape { Carton, Shape }
+import ../rules/shape { Shape }
 
 // A carton's three lengths, in any order.
 pub type Lengths = [Int; 3]
@@ -16,14 +17,13 @@ const line_of_sight = 16
 
 // A carton that fits nowhere is left out.
 pub fn stack(sizes: [Lengths], edit rng: Rng) -> Shape {
-  var shape = Shape { cartons: [carton_at([0, 0, 0], sizes[0])] }
+  var shape = Shape.of([carton_at([0, 0, 0], sizes[0])]) else panic("one carton is a shape")
   for lengths in sizes[1..] {
     for _ in 0..tries_per_carton {
       base = shape.cartons[rng.below(shape.cartons.size)]
       carton = carton_against(base, lengths, edit rng)
-      if carton.cubes().any(cube => shape.is_solid(cube)) { continue }
-      larger = Shape { cartons: shape.cartons + [carton] }
-      if larger.squares().all(square => is_easy_to_wrap(larger, square)) {
+      larger = Shape.of(copy shape.cartons + [carton]) else continue
+      if larger.squares().all(square => faces_the_open(larger, square)) {
         shape = larger
         break
       }
@@ -61,14 +61,13 @@ fn carton_against(base: Carton, size: Lengths, edit rng: Rng) -> Carton {
   carton_at(low, lengths)
 }
 
-// A pinched edge would give a trail two ways to go on, and a square that faces another carton
-// would be hard to see.
-fn is_easy_to_wrap(shape: Shape, square: Square) -> Bool {
+// A square that faces another carton would be hard to see.
+fn faces_the_open(shape: Shape, square: Square) -> Bool {
   var cube = square.cube
   for _ in 0..line_of_sight {
     cube = cube.next(square.side)
     if shape.is_solid(cube) { return false }
   }
 
-  not square.side.headings().any(heading => shape.is_pinched(square, heading))
+  true
 }

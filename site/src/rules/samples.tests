@@ -1,8 +1,9 @@
 // Small parcels that are worked out by hand, for the tests to share.
 import ./board { Board }
+import ./carton { Carton }
 import ./grid { Cube, Side, Square }
 import ./parcel { Parcel, Snail }
-import ./shape { Carton, Shape }
+import ./shape { Shape }
 
 pub fn square(x: Int, y: Int, z: Int, side: Side) -> Square {
   Square { cube: Cube { x, y, z }, side }
@@ -15,9 +16,13 @@ pub fn carton(low: (Int, Int, Int), high: (Int, Int, Int)) -> Carton {
   }
 }
 
+pub fn taped(take cartons: List<Carton>) -> Shape {
+  Shape.of(cartons) else panic("these cartons overlap, or are pinched")
+}
+
 // A slab of 3 by 1 by 2, with a smaller carton on its left end.
 pub fn doorstep() -> Shape {
-  Shape { cartons: [carton((0, 0, 0), (2, 0, 1)), carton((0, 1, 0), (0, 1, 1))] }
+  taped([carton((0, 0, 0), (2, 0, 1)), carton((0, 1, 0), (0, 1, 1))])
 }
 
 pub fn front(x: Int, y: Int) -> Square { square(x, y, 0, :front) }
@@ -30,7 +35,7 @@ pub fn front(x: Int, y: Int) -> Square { square(x, y, 0, :front) }
 //     y = 0   b B | . .
 pub fn letter() -> Board {
   var parcel = Parcel {
-    shape: Shape { cartons: [carton((0, 0, 0), (3, 2, 0))] },
+    shape: taped([carton((0, 0, 0), (3, 2, 0))]),
     address: [front(0, 1)],
     snails: [
       Snail { start: front(0, 2), stamp: front(3, 2) },

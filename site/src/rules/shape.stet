@@ -1,27 +1,32 @@
-// The boxes that make up a parcel, and how the squares of paper on them join.
+// A stack of cartons, and how the squares of paper on it join.
+import ./carton {
+  Carton, are_apart, are_unpinched, fills, has_pinched_edge, is_pinched, touch_at_edge_alone,
+}
 import ./grid { Cube, Side, Square }
 
-// A carton fills the cubes from `low` to `high`, including both.
-pub data Carton { low: Cube, high: Cube }
+// An overlap would have a square counted twice, and a pinch would give a trail two ways to go on.
+pub type Shape { pub readonly cartons: List<Carton> }
+  claim are_apart(@cartons)
+  claim are_unpinched(@cartons)
 
-pub fn Carton.holds(self, cube: Cube) -> Bool {
-  @low.x <= cube.x <= @high.x and @low.y <= cube.y <= @high.y and @low.z <= cube.z <= @high.z
-}
+pub fn Shape.of(take cartons: List<Carton>) -> Shape? {
+  claim (result is not none) == (are_apart(cartons) and are_unpinched(cartons))
+  claim if result is some(shape) { shape.cartons == cartons }
 
-pub fn Carton.cubes(self) -> List<Cube> {
-  var cubes = List<Cube>()
-  for x in @low.x..=@high.x {
-    for y in @low.y..=@high.y {
-      for z in @low.z..=@high.z { cubes.push(Cube { x, y, z }) }
+  for i, carton in cartons {
+    invariant every cube: Cube {
+      not (fills(cartons[..i], cube) and has_pinched_edge(cartons, cube))
+    }
+
+    for cube in carton.cubes() {
+      if fills(cartons[..i], cube) or is_pinched(cartons, cube) { return none }
     }
   }
 
-  cubes
+  Shape { cartons }
 }
 
-pub data Shape { cartons: List<Carton> }
-
-pub fn Shape.is_solid(self, cube: Cube) -> Bool { @cartons.any(carton => carton.holds(cube)) }
+pub fn Shape.is_solid(self, cube: Cube) -> Bool { fills(@cartons, cube) }
 
 // Whether the square is on the outside, where the paper is.
 pub fn Shape.has_square(self, square: Square) -> Bool {
@@ -32,12 +37,6 @@ pub fn Shape.squares(self) -> List<Square> {
   cubes = @cartons.flat_map(carton => carton.cubes())
   sides = cubes.flat_map(cube => Side.all.map(side => Square { cube, side }))
   sides.filter(square => @has_square(square))
-}
-
-// Whether two cartons touch along just this edge, so that four squares meet there and not two.
-pub fn Shape.is_pinched(self, square: Square, heading: Side) -> Bool {
-  ahead = square.cube.next(heading)
-  @is_solid(ahead.next(square.side)) and not @is_solid(ahead)
 }
 
 // The square that a snail comes to when it crawls off this one. That's up a wall, straight on, or
@@ -68,9 +67,10 @@ pub proof fn crossing_reaches_the_adjoining_square(shape: Shape, from: Square, h
 // No third square has that edge, so there's nowhere else that the trail could have gone on.
 pub proof fn only_one_square_adjoins(shape: Shape, from: Square, heading: Side, other: Square) {
   require shape.has_square(from) and from.side.is_perpendicular_to(heading)
-  require not shape.is_pinched(from, heading)
   require shape.has_square(other) and other.has_edge(from.edge(heading))
   claim other == from or other == shape.across(from, heading)
+
+  prove not touch_at_edge_alone(shape.cartons, from.cube, from.side, heading)
 }
 
 // The paper folds outward over a brink, and inward at a nook.

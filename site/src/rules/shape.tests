@@ -20,8 +20,14 @@ test "squares that share only a corner, or only a cube, don't adjoin" {
   expect doorstep().heading_to(from, square(1, 0, 1, :bottom)) is none
 }
 
-test "cartons that touch along an edge are pinched there" {
-  shape = Shape { cartons: [carton((0, 0, 0), (0, 0, 0)), carton((1, 1, 0), (1, 1, 0))] }
-  expect shape.is_pinched(square(0, 0, 0, :top), :right)
-  expect not doorstep().is_pinched(square(1, 0, 1, :top), :left)
+test "cartons that touch along an edge make no shape, until a third fills the gap" {
+  (lower, upper) = (carton((0, 0, 0), (0, 0, 0)), carton((1, 1, 0), (1, 1, 0)))
+  expect Shape.of([lower, upper]) is none
+  expect Shape.of([lower, upper, carton((1, 0, 0), (1, 0, 0))]) is not none
+  expect Shape.of(doorstep().cartons) is not none
+}
+
+test "cartons that overlap make no shape" {
+  slab = carton((0, 0, 0), (2, 0, 1))
+  expect Shape.of([slab, each(slab, carton((2, 0, 1), (3, 1, 2)))]) is none
 }

@@ -1,11 +1,10 @@
 import ../making/puzzle { Puzzle }
 import ../making/recipes { ParcelNumber }
 import ../rules/parcel { Parcel }
-import ../rules/samples { carton }
-import ../rules/shape { Shape }
+import ../rules/samples { carton, taped }
 
 test "a cube's wrapping is torn along seven of its twelve edges" {
-  cube = Parcel { shape: Shape { cartons: [carton((0, 0, 0), (0, 0, 0))] } }
+  cube = Parcel { shape: taped([carton((0, 0, 0), (0, 0, 0))]) }
   net = Net.of(Board.start(cube) else panic("there are no snails to place"))
   expect net.tiles.size == 6 and net.tears.sum(borders => borders.size) == 14
 }
