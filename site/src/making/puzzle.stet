@@ -16,7 +16,7 @@ const series = 316
 
 pub type Puzzle { pub readonly solution: Board }
   // Every snail reaches its stamp, and together they cover the paper.
-  claim @solution.is_solved() and @solution.bare_count() == 0
+  claim @solution.is_solved() and @solution.bare_count() == 0 and @solution.is_covered()
 
 // The same number always gives the same parcel.
 pub fn Puzzle.numbered(number: ParcelNumber) -> Puzzle {

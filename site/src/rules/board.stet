@@ -73,8 +73,21 @@ pub fn Board.trail_at(self, square: Square) -> Int? {
   @trails.find_where(trail => trail.has(square))
 }
 
-// How many open squares have no trail.
+// Whether it's a square of paper with no trail on it, and no part of the address.
+pub spec fn Board.is_bare(self, square: Square) -> Bool {
+  @parcel.shape.has_square(square)
+    and not @parcel.address.has(square)
+    and every trail in @trails { not trail.has(square) }
+}
+
+pub spec fn Board.is_covered(self) -> Bool {
+  every square: Square { not @is_bare(square) }
+}
+
 pub fn Board.bare_count(self) -> Int {
+  claim result == @parcel.shape.squares().count(square => @is_bare(square))
+  claim (result == 0) == @is_covered()
+
   @parcel.open_squares().count(square => @trail_at(square) is none)
 }
 

@@ -10,6 +10,7 @@ pub fn Carton.holds(self, cube: Cube) -> Bool {
 
 pub fn Carton.cubes(self) -> List<Cube> {
   claim every cube: Cube { result.has(cube) == @holds(cube) }
+  claim result.all_distinct(cube => cube)
 
   var cubes = List<Cube>()
   for x in @low.x..=@high.x {
@@ -30,7 +31,7 @@ pub fn Carton.cubes(self) -> List<Cube> {
 }
 
 spec fn Carton.lists_up_to(self, cubes: [Cube], x: Int, y: Int, z: Int) -> Bool {
-  every cube: Cube {
+  cubes.all_distinct(cube => cube) and every cube: Cube {
     cubes.has(cube) == (@holds(cube) and (cube.x, cube.y, cube.z) < (x, y, z))
   }
 }

@@ -34,6 +34,8 @@ pub fn Parcel.exits(self, from: Square) -> List<Square> {
 }
 
 pub fn Parcel.open_squares(self) -> List<Square> {
+  claim result == @shape.squares().filter(square => not @address.has(square))
+
   @shape.squares().filter(square => @is_open(square))
 }
 

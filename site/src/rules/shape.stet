@@ -1,6 +1,7 @@
 // A stack of cartons, and how the squares of paper on it join.
 import ./carton {
-  Carton, are_apart, are_unpinched, fills, has_pinched_edge, is_pinched, touch_at_edge_alone,
+  Carton, are_apart, are_unpinched, fills, has_pinched_edge, is_filled, is_pinched,
+  touch_at_edge_alone,
 }
 import ./grid { Cube, Side, Square }
 
@@ -28,15 +29,61 @@ pub fn Shape.of(take cartons: List<Carton>) -> Shape? {
 
 pub fn Shape.is_solid(self, cube: Cube) -> Bool { fills(@cartons, cube) }
 
-// Whether the square is on the outside, where the paper is.
+// The paper is on the outside, where a square has a carton behind it and air in front.
+pub spec fn Shape.is_paper(self, square: Square) -> Bool {
+  (cube, side) = (square.cube, square.side)
+  is_filled(@cartons, cube.x, cube.y, cube.z)
+    and not is_filled(@cartons, cube.x + side.x, cube.y + side.y, cube.z + side.z)
+}
+
 pub fn Shape.has_square(self, square: Square) -> Bool {
+  claim result == @is_paper(square)
+
   @is_solid(square.cube) and not @is_solid(square.cube.next(square.side))
 }
 
 pub fn Shape.squares(self) -> List<Square> {
-  cubes = @cartons.flat_map(carton => carton.cubes())
-  sides = cubes.flat_map(cube => Side.all.map(side => Square { cube, side }))
-  sides.filter(square => @has_square(square))
+  // It lists all of the paper and nothing else, with no square twice.
+  claim every square: Square { result.has(square) == @is_paper(square) }
+  claim result.all_distinct(square => square)
+
+  cubes = @cubes()
+  var squares = List<Square>()
+  for i, cube in cubes {
+    invariant squares.all_distinct(square => square)
+    invariant every square: Square {
+      squares.has(square) == (@is_paper(square) and cubes[..i].has(square.cube))
+    }
+
+    squares.append(@squares_on(cube))
+  }
+
+  squares
+}
+
+fn Shape.cubes(self) -> List<Cube> {
+  claim every cube: Cube { result.has(cube) == @is_solid(cube) }
+  claim result.all_distinct(cube => cube)
+
+  var cubes = List<Cube>()
+  for i, carton in @cartons {
+    invariant cubes.all_distinct(cube => cube)
+    invariant every cube: Cube { cubes.has(cube) == fills(@cartons[..i], cube) }
+
+    cubes.append(carton.cubes())
+  }
+
+  cubes
+}
+
+fn Shape.squares_on(self, cube: Cube) -> List<Square> {
+  claim every square: Square {
+    result.has(square) == (@is_paper(square) and square.cube == cube)
+  }
+
+  claim result.all_distinct(square => square)
+
+  Side.all.map(side => Square { cube, side }).filter(square => @has_square(square))
 }
 
 // The square that a snail comes to when it crawls off this one. That's up a wall, straight on, or
