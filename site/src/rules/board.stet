@@ -31,6 +31,10 @@ pub type Board { pub readonly parcel: Parcel, pub readonly trails: List<List<Squ
   claim every trail in @trails {
     every i in 1..trail.size { @parcel.can_cross(trail[i - 1], trail[i]) }
   }
+  // No trail goes on past its own stamp, or onto another snail's.
+  claim every snail, trail in @trails {
+    every i in 1..trail.size { @parcel.stamps_allow(snail, trail[i - 1], trail[i]) }
+  }
 
 // Why a snail won't take a step.
 pub type Refusal = already_home | too_far | taut_string | address | trail | wrong_stamp
@@ -124,8 +128,28 @@ pub fn Board.step(edit self, snail: Int, to: Square) -> Refusal? {
   none
 }
 
+// Whether the rules allow each of these steps, one after another.
+pub spec fn Board.can_walk(self, snail: Int, way: [Square]) -> Bool {
+  every i, to in way {
+    from = if i == 0 { @head(snail) } else { way[i - 1] }
+    @is_bare(to)
+      and not way[..i].has(to)
+      and @parcel.can_cross(from, to)
+      and @parcel.stamps_allow(snail, from, to)
+  }
+}
+
+// Whether the boards have the same parcel, and the same trails for all the other snails.
+pub spec fn Board.is_same_apart_from(self, snail: Int, before: Board) -> Bool {
+  identical(@parcel, before.parcel)
+    and every other in 0..@trails.size { other == snail or @trails[other] == before.trails[other] }
+}
+
 // The same parcel, with every snail back at its start.
 pub fn Board.cleared(take self) -> Board {
+  claim identical(result.parcel, old @parcel)
+  claim every trail in result.trails { trail.size == 1 }
+
   for snail in 0..@trails.size { @shorten(snail, 1) }
 
   self

@@ -1,14 +1,11 @@
 import random
 import ../making/puzzle { Puzzle }
+import ./samples { muddled }
 
 test "one hint for each snail solves a parcel, whatever muddle it's in" {
   solution = Puzzle.numbered(6).solution
-  var rng = random.new(each(0..10)), board = solution.cleared()
-  for _ in 0..200 {
-    snail = rng.below(5)
-    _ = board.step(snail, rng.choice(leading.open_steps(board, snail)) else continue)
-  }
-
+  var rng = random.new(each(0..10))
+  var board = muddled(solution.cleared(), 200, edit rng)
   for _ in 0..5 {
     help(edit board, solution, snail_to_help(board, solution, rng.below(5)) else break)
   }

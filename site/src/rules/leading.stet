@@ -10,6 +10,26 @@ const reach = 3
 // Takes the snail to a nearby square by a most direct way, or back to it if it's on its trail. It
 // never makes a detour, since finding those is the puzzle.
 pub fn lead(edit board: Board, snail: Int, target: Square) -> Refusal? {
+  spec was = old board.trails[snail]
+  claim if result is not none { identical(board, old board) }
+  claim board.is_same_apart_from(snail, old board)
+
+  // A trail is cut only as far as the target, and grows by one to three steps.
+  claim if result is none and was.has(target) {
+    board.trails[snail].is_prefix_of(was) and board.head(snail) == target
+  }
+
+  claim if result is none and not was.has(target) {
+    was.is_prefix_of(board.trails[snail])
+      and 1 <= board.trails[snail].size - was.size <= 3
+      and (board.head(snail) == target or board.is_home(snail))
+  }
+
+  // A single step that the rules allow is always taken.
+  claim if (old board).can_walk(snail, [target]) {
+    result is none and board.trails[snail] == was + [target]
+  }
+
   ways = direct_ways(board.parcel.shape, board.head(snail), target)
   if ways.is_empty() { return :too_far }
   if back_up(edit board, snail, target) { return none }
@@ -17,7 +37,11 @@ pub fn lead(edit board: Board, snail: Int, target: Square) -> Refusal? {
   // A way over the snail's own stamp ends there, so it's tried last.
   stamp = board.parcel.snails[snail].stamp
   var refusals = List<Refusal>()
-  for way in ways.sorted_by(one => one.has(stamp)) {
+  for tried, way in ways.sorted_by(one => one.has(stamp)) {
+    invariant identical(board, old board)
+    invariant tried == 0 or not (old board).can_walk(snail, [target])
+
+    prove if (old board).can_walk(snail, [target]) { way == [target] }
     last = way.find(stamp) else (way.size - 1)
     refusals.push(walk(edit board, snail, way[..last + 1]) else return none)
   }
@@ -27,6 +51,15 @@ pub fn lead(edit board: Board, snail: Int, target: Square) -> Refusal? {
 
 // Returns false if the square isn't on the snail's trail.
 pub fn back_up(edit board: Board, snail: Int, square: Square) -> Bool {
+  spec was = old board.trails[snail]
+  claim result == was.has(square)
+  claim if result {
+    board.trails[snail].is_prefix_of(was) and board.head(snail) == square
+  }
+
+  claim if not result { identical(board, old board) }
+  claim board.is_same_apart_from(snail, old board)
+
   index = board.trails[snail].find(square) else return false
   board.shorten(snail, index + 1)
   true
@@ -34,8 +67,17 @@ pub fn back_up(edit board: Board, snail: Int, square: Square) -> Bool {
 
 // Takes all of the steps, or none of them.
 pub fn walk(edit board: Board, snail: Int, way: [Square]) -> Refusal? {
+  claim (result is none) == (old board).can_walk(snail, way)
+  claim if result is none { board.trails[snail] == old board.trails[snail] + way }
+  claim if result is not none { identical(board, old board) }
+  claim board.is_same_apart_from(snail, old board)
+
   size = board.trails[snail].size
-  for square in way {
+  for i, square in way {
+    invariant board.is_same_apart_from(snail, old board)
+    invariant board.trails[snail] == old board.trails[snail] + way[..i]
+    invariant (old board).can_walk(snail, way[..i])
+
     if board.step(snail, square) is some(refusal) {
       board.shorten(snail, size)
       return refusal
@@ -47,8 +89,18 @@ pub fn walk(edit board: Board, snail: Int, way: [Square]) -> Refusal? {
 
 // The shortest ways over the paper, whatever is on it. Each leaves out `from`.
 fn direct_ways(shape: Shape, from: Square, to: Square) -> List<List<Square>> {
+  claim every way in result { way.size <= reach and (way.last() else from) == to }
+  claim if from != to and shape.are_adjoining(from, to) {
+    not result.is_empty() and every way in result { way == [to] }
+  }
+
   var ways: List<List<Square>> = [[]]
-  for _ in 0..=reach {
+  for steps in 0..=reach {
+    invariant every way in ways { way.size == steps }
+    invariant if shape.are_adjoining(from, to) {
+      (steps == 0 and ways.size == 1) or (steps == 1 and any way in ways { way[0] == to })
+    }
+
     arrived = ways.filter(way => (way.last() else from) == to)
     if not arrived.is_empty() { return arrived }
     ways = ways.flat_map(way => shape.neighbors(way.last() else from).map(next => way + [next]))

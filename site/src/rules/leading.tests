@@ -1,4 +1,6 @@
-import ./samples { front, letter, square }
+import random
+import ../making/puzzle { Puzzle }
+import ./samples { front, letter, muddled, square }
 
 test "a snail catches up with the pointer by whichever direct way is open" {
   var board = letter()
@@ -29,4 +31,42 @@ test "a snail that's led past its stamp stops there" {
 
 test "the open steps leave out the address" {
   expect open_steps(letter(), 0) == [front(1, 2), square(0, 2, 0, :left), square(0, 2, 0, :top)]
+}
+
+// How many steps apart the squares are on bare paper, or none if that's over three.
+fn distance(shape: Shape, from: Square, to: Square) -> Int? {
+  var reached: List<Square> = [from]
+  for steps in 0..=3 {
+    if reached.has(to) { return steps }
+    reached = reached.flat_map(one => shape.neighbors(one))
+  }
+
+  none
+}
+
+fn can_step_to(board: Board, snail: Int, target: Square, steps: Int) -> Bool {
+  if steps == 0 { return board.head(snail) == target }
+  open_steps(board, snail).any(next => {
+    var moved = copy board
+    moved.step(snail, next) is none and can_step_to(moved, snail, target, steps - 1)
+  })
+}
+
+test "a snail comes to a square just when it's near, and on its trail or by an open direct way" {
+  set_time_limit(2m)
+  var rng = random.new(each(0..12))
+  before = muddled(Puzzle.numbered(6).solution.cleared(), 40, edit rng)
+  for snail in before.snails() {
+    for target in before.parcel.shape.squares() {
+      var board = copy before
+      refusal = lead(edit board, snail, target)
+      if distance(before.parcel.shape, before.head(snail), target) is some(steps) {
+        expect (board.head(snail) == target)
+          == (before.trails[snail].has(target) or can_step_to(before, snail, target, steps))
+        expect board.trails[snail].size <= before.trails[snail].size + steps
+      } else {
+        expect refusal == :too_far
+      }
+    }
+  }
 }

@@ -22,9 +22,20 @@ pub fn Parcel.is_open(self, square: Square) -> Bool {
   @shape.has_square(square) and not @address.has(square)
 }
 
-// Whether the squares adjoin, at an edge that has no taut string.
+// Whether the squares adjoin, at an edge that has no taut string. It's false if their coordinates
+// are too large to tell.
 pub spec fn Parcel.can_cross(self, from: Square, to: Square) -> Bool {
-  @shape.heading_to(from, to) is some(heading) and not @is_taut(from, heading)
+  @shape.heading_to(from, to) returns _
+    and @shape.heading_to(from, to) is some(heading)
+    and @is_taut(from, heading) returns _
+    and not @is_taut(from, heading)
+}
+
+// A snail won't leave its own stamp, or step onto another's.
+pub spec fn Parcel.stamps_allow(self, snail: Int, from: Square, to: Square) -> Bool {
+  every i, owner in @snails {
+    owner.stamp != if i == snail { from } else { to }
+  }
 }
 
 // The open squares that a snail could crawl to from this one, if no other snail were about.

@@ -1,7 +1,9 @@
-// Small parcels that are worked out by hand, for the tests to share.
+// Small parcels that are worked out by hand, and random trails, for the tests to share.
+import random { Rng }
 import ./board { Board }
 import ./carton { Carton }
 import ./grid { Cube, Side, Square }
+import ./leading
 import ./parcel { Parcel, Snail }
 import ./shape { Shape }
 
@@ -48,4 +50,14 @@ pub fn letter() -> Board {
   }
 
   Board.start(parcel) else panic("the letter's snails have nowhere to start")
+}
+
+// The snails wander on from where they are, for at most this many steps in all.
+pub fn muddled(take board: Board, steps: Int, edit rng: Rng) -> Board {
+  for _ in 0..steps {
+    snail = rng.below(board.trails.size)
+    _ = board.step(snail, rng.choice(leading.open_steps(board, snail)) else continue)
+  }
+
+  board
 }
