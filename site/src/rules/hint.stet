@@ -1,24 +1,63 @@
 // A hint gives one snail its whole trail from the solution.
 import ./board { Board }
+import ./grid { Square }
 import ./leading
 
 // The chosen snail is helped if it needs it, and otherwise another that isn't home yet. After those
 // come the snails that got home by some other way, since their trails may leave squares bare.
 pub fn snail_to_help(board: Board, solution: Board, chosen: Int) -> Int? {
+  claim (result is none) == every snail, trail in board.trails { trail == solution.trails[snail] }
+  claim if result is some(snail) { board.trails[snail] != solution.trails[snail] }
+
   astray = board.snails().filter(snail => board.trails[snail] != solution.trails[snail])
   astray.min_by(snail => (board.is_home(snail), snail != chosen))
 }
 
-// Any trail that's in the way is taken back to just before it.
 pub fn help(edit board: Board, solution: Board, snail: Int) {
+  claim identical(board.parcel, old board.parcel)
+  claim if identical(board.parcel, solution.parcel) {
+    board.trails[snail] == solution.trails[snail]
+  }
+
+  claim every other, trail in board.trails {
+    other == snail or gave_way(old board.trails[other], trail, solution.trails[snail])
+  }
+
+  // A hint never costs the player a trail that was right so far, or undoes an earlier hint.
+  claim if identical(board.parcel, solution.parcel) {
+    every other, was in old board.trails {
+      if other != snail and was.is_prefix_of(solution.trails[other]) { board.trails[other] == was }
+    }
+  }
+
+  clear_the_way(edit board, solution, snail)
+  if leading.walk(edit board, snail, solution.trails[snail][1..]) is not none {
+    panic("the solution is another parcel's")
+  }
+}
+
+// The trail stops just before the first of its squares that's on the way, or is whole if none is.
+pub spec fn gave_way(was: [Square], now: [Square], way: [Square]) -> Bool {
+  now.is_prefix_of(was)
+    and (every square in now { not way.has(square) })
+    and (now.size == was.size or way.has(was[now.size]))
+}
+
+fn clear_the_way(edit board: Board, solution: Board, snail: Int) {
+  claim identical(board.parcel, old board.parcel) and board.trails[snail].size == 1
+  claim every other, trail in board.trails {
+    other == snail or gave_way(old board.trails[other], trail, solution.trails[snail])
+  }
+
+  // No muddle can block a hint.
+  claim if identical(board.parcel, solution.parcel) {
+    board.can_walk(snail, solution.trails[snail][1..])
+  }
+
   way = solution.trails[snail]
   board.shorten(snail, 1)
   for other in 0..board.trails.size {
     if other == snail { continue }
     board.shorten(other, board.trails[other].find_where(square => way.has(square)) else continue)
-  }
-
-  if leading.walk(edit board, snail, way[1..]) is not none {
-    panic("the solution's way is blocked")
   }
 }
