@@ -14,7 +14,7 @@ import ./sound
 import ./village { character }
 import ./words
 
-live saved = storage.slot("progress", Progress {}, on.outside_change: follow_other_tab())
+live saved = storage.slot("progress", Progress(), on.outside_change: follow_other_tab())
 pub live progress = @saved.value
 
 pub var number: ParcelNumber = @progress.current
@@ -44,7 +44,7 @@ pub live has_begun = @board.trails.any(trail => trail.size > 1)
 pub fn open(wanted: ParcelNumber) {
   @number = wanted
   @puzzle = Puzzle.numbered(wanted)
-  @saved.change(it => it.current = wanted)
+  @saved.change(it => it.turn_to(wanted))
   load_trails()
   @chosen = first_to_lead(@board)
 }

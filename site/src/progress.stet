@@ -18,10 +18,32 @@ type Border = Int where 0 <= it <= 3
 pub type Entry { mark: Mark = :waiting, trails: List<List<Border>> = [] }
 pub Entry is Json
 
-pub data Progress { current: ParcelNumber = 1, entries: Map<Int, Entry> = Map() }
+pub type Progress { pub readonly current: ParcelNumber = 1, entries: Map<Int, Entry> = Map() }
+  claim every method { keeps_postmarks(old self, self) }
+
 pub Progress is Json
 
+pub fn Progress.new() -> Progress { Progress {} }
+
+pub fn Progress.turn_to(edit self, number: ParcelNumber) {
+  claim @current == number and identical(@entries, old @entries)
+
+  @current = number
+}
+
+// No postmark that has been earned is lost or lowered, on any parcel.
+spec fn keeps_postmarks(was: Progress, now: Progress) -> Bool {
+  every number: Int {
+    if was.mark(number).is_earned() { Int(now.mark(number)) >= Int(was.mark(number)) }
+  }
+}
+
 pub fn mark_for(board: Board) -> Mark {
+  claim (result == :first_class) == (board.is_solved() and board.is_covered())
+  claim (result == :delivered) == (board.is_solved() and not board.is_covered())
+  claim (result == :begun)
+    == (not board.is_solved() and any trail in board.trails { trail.size > 1 })
+
   if board.is_solved() {
     return if board.bare_count() == 0 { :first_class } else { :delivered }
   }
@@ -34,10 +56,19 @@ pub fn Mark.is_earned(self) -> Bool { self is :delivered | :first_class }
 pub fn Progress.mark(self, number: Int) -> Mark { @entries.get(number)?.mark else :waiting }
 
 pub fn Progress.record(edit self, number: Int, board: Board) {
-  // Playing a parcel again never loses a postmark, on that parcel or any other.
-  claim every other: Int {
-    if (old self).mark(other).is_earned() { Int(@mark(other)) >= Int((old self).mark(other)) }
+  // A parcel has the best postmark that it has earned, and until then shows how far it has got.
+  claim @mark(number) == match (old self).mark(number) {
+    :first_class => Mark.first_class
+    :delivered if mark_for(board) != :first_class => Mark.delivered
+    else => mark_for(board)
   }
+
+  // Every other parcel keeps its postmark and its trails.
+  claim every other: Int {
+    other == number or @entries.get(other) == (old @entries).get(other)
+  }
+
+  claim @current == old @current
 
   (before, now) = (@mark(number), mark_for(board))
   mark = if before.is_earned() and Int(before) > Int(now) { before } else { now }

@@ -1,5 +1,6 @@
+import random
 import ./making/puzzle { Puzzle }
-import ./rules/samples { front, letter }
+import ./rules/samples { front, letter, rerouted }
 
 test "trails read back as they were saved, and starting over keeps the postmark" {
   solution = Puzzle.numbered(8).solution
@@ -15,4 +16,23 @@ test "a saved trail that breaks a rule stops there, and one with no snail is ign
   var progress = Progress {}
   progress.entries[1] = Entry { trails: [[0, 0, 1], [3], [0]] }
   expect progress.restore(1, letter()).trails == [[front(0, 2), front(1, 2)], [front(0, 0)]]
+}
+
+test "a postmark can rise from delivered to first class, and is for that parcel alone" {
+  solution = Puzzle.numbered(1).solution
+  var progress = Progress(), begun = copy solution, rng = random.new(1)
+  begun.shorten(2, 1)
+  hasty = rerouted(solution, edit rng)
+  plays = [
+    (begun, Mark.begun),
+    (solution.cleared(), Mark.waiting),
+    (hasty, Mark.delivered),
+    (begun, Mark.delivered),
+    (solution, Mark.first_class),
+    (hasty, Mark.first_class),
+  ]
+  for (board, mark) in plays {
+    progress.record(1, board)
+    expect progress.mark(1) == mark and progress.mark(2) == :waiting
+  }
 }

@@ -61,3 +61,31 @@ pub fn muddled(take board: Board, steps: Int, edit rng: Rng) -> Board {
 
   board
 }
+
+// Another way to solve a solved parcel, with trails that coil as a player's may. Snails start over
+// in pairs, since one alone would have room for nothing but its old trail.
+pub fn rerouted(take board: Board, edit rng: Rng) -> Board {
+  for _ in 0..20 {
+    pair = rng.sample(board.snails(), 2)
+    var tried = copy board
+    for snail in pair { tried.shorten(snail, 1) }
+    for snail in pair { blunder_home(edit tried, snail, edit rng) }
+    if tried.is_solved() { board = tried }
+  }
+
+  board
+}
+
+fn blunder_home(edit board: Board, snail: Int, edit rng: Rng) {
+  var seen = Set<Square>()
+  while not board.is_home(snail) {
+    if rng.choice(leading.open_steps(board, snail).filter(to => not seen.has(to))) is some(to) {
+      _ = seen.add(to)
+      _ = board.step(snail, to)
+    } else if board.trails[snail].size > 1 {
+      board.shorten(snail, board.trails[snail].size - 1)
+    } else {
+      return
+    }
+  }
+}
