@@ -2,6 +2,8 @@
 import json { Json }
 import ./making/recipes { ParcelNumber }
 import ./rules/board { Board }
+import ./rules/grid { Square }
+import ./rules/shape { Shape }
 
 pub table Mark | label: Str {
   waiting      | "Waiting"
@@ -22,6 +24,10 @@ pub type Progress { pub readonly current: ParcelNumber = 1, entries: Map<Int, En
   claim every method { keeps_postmarks(old self, self) }
 
 pub Progress is Json
+
+pub proof fn reads_back_from_json(progress: Progress) {
+  claim json.try_decode<Progress>(json.encode(progress)) == progress
+}
 
 pub fn Progress.new() -> Progress { Progress {} }
 
@@ -63,6 +69,13 @@ pub fn Progress.record(edit self, number: Int, board: Board) {
     else => mark_for(board)
   }
 
+  // The trails come back just as they are now.
+  claim every solution: Board {
+    if @restore(number, solution) returns restored {
+      if identical(solution.parcel, board.parcel) { restored.trails == board.trails }
+    }
+  }
+
   // Every other parcel keeps its postmark and its trails.
   claim every other: Int {
     other == number or @entries.get(other) == (old @entries).get(other)
@@ -75,7 +88,21 @@ pub fn Progress.record(edit self, number: Int, board: Board) {
   @entries[number] = Entry { mark, trails: borders_crossed(board) }
 }
 
+// Whether crossing these borders, one after another, leads along the whole trail.
+spec fn traces(borders: [Border], shape: Shape, trail: [Square]) -> Bool {
+  borders.size == trail.size - 1 and every i, border in borders {
+    shape.neighbors(trail[i]) returns _ and shape.neighbors(trail[i]).get(border) == trail[i + 1]
+  }
+}
+
+spec fn traces_all(saved: [List<Border>], board: Board) -> Bool {
+  saved.size == board.trails.size
+    and every snail, borders in saved { traces(borders, board.parcel.shape, board.trails[snail]) }
+}
+
 fn borders_crossed(board: Board) -> List<List<Border>> {
+  claim traces_all(result, board)
+
   board.trails.map(trail => List.filled_by(trail.size - 1, i => {
     Border(
       board.parcel.shape.neighbors(trail[i]).find(trail[i + 1]) else panic("trails don't jump")
@@ -83,16 +110,58 @@ fn borders_crossed(board: Board) -> List<List<Border>> {
   }))
 }
 
-// The saved steps are taken again by the rules, so a damaged trail just stops short.
 pub fn Progress.restore(self, number: Int, solution: Board) -> Board {
-  var board = solution.cleared()
-  entry = @entries.get(number) else return board
-  for snail in 0..min(board.trails.size, entry.trails.size) {
-    for border in entry.trails[snail] {
-      to = board.parcel.shape.neighbors(board.head(snail))[border]
-      if board.step(snail, to) is not none { break }
+  claim identical(result.parcel, solution.parcel)
+  claim if not @entries.has(number) {
+    every trail in result.trails { trail.size == 1 }
+  }
+
+  claim every played: Board {
+    if identical(played.parcel, solution.parcel)
+        and @entries.get(number) is some(entry)
+        and traces_all(entry.trails, played) {
+      result.trails == played.trails
     }
   }
 
+  var board = solution.cleared()
+  entry = @entries.get(number) else return board
+  for snail in 0..min(board.trails.size, entry.trails.size) {
+    invariant identical(board.parcel, solution.parcel)
+    invariant every later in snail..board.trails.size { board.trails[later].size == 1 }
+    invariant every played: Board {
+      if identical(played.parcel, solution.parcel) and traces_all(entry.trails, played) {
+        every done in 0..snail { board.trails[done] == played.trails[done] }
+      }
+    }
+
+    retrace(edit board, snail, entry.trails[snail])
+  }
+
   board
+}
+
+// The saved steps are taken again by the rules, so a damaged trail just stops short.
+fn retrace(edit board: Board, snail: Int, borders: [Border]) {
+  require 0 <= snail < board.trails.size and board.trails[snail].size == 1
+  claim board.is_same_apart_from(snail, old board)
+  claim every played: Board {
+    if (old board).is_start_of(played)
+        and traces(borders, board.parcel.shape, played.trails[snail]) {
+      board.trails[snail] == played.trails[snail]
+    }
+  }
+
+  for i, border in borders {
+    invariant board.is_same_apart_from(snail, old board)
+    invariant every played: Board {
+      if (old board).is_start_of(played)
+          and traces(borders, board.parcel.shape, played.trails[snail]) {
+        board.trails[snail] == played.trails[snail][..i + 1]
+      }
+    }
+
+    to = board.parcel.shape.neighbors(board.head(snail))[border]
+    if board.step(snail, to) is not none { break }
+  }
 }

@@ -1,6 +1,6 @@
 import random
 import ./making/puzzle { Puzzle }
-import ./rules/samples { front, letter, rerouted }
+import ./rules/samples { front, letter, muddled, rerouted }
 
 test "trails read back as they were saved, and starting over keeps the postmark" {
   solution = Puzzle.numbered(8).solution
@@ -34,5 +34,19 @@ test "a postmark can rise from delivered to first class, and is for that parcel 
   for (board, mark) in plays {
     progress.record(1, board)
     expect progress.mark(1) == mark and progress.mark(2) == :waiting
+  }
+}
+
+test "several parcels each keep their own latest trails, from one visit to the next" {
+  solutions = [Puzzle.numbered(1), Puzzle.numbered(3), Puzzle.numbered(6)].map(one => one.solution)
+  var rng = random.new(each(0..5)), saved = json.encode(Progress())
+  var boards = solutions.map(solution => solution.cleared())
+  for _ in 0..12 {
+    played = rng.below(boards.size)
+    boards[played] = muddled(solutions[played].cleared(), rng.below(80), edit rng)
+    var progress = json.decode<Progress>(saved)
+    progress.record(played, boards[played])
+    saved = json.encode(progress)
+    for number, board in boards { expect progress.restore(number, solutions[number]) == board }
   }
 }

@@ -119,6 +119,12 @@ pub fn Board.refusal(self, snail: Int, to: Square) -> Refusal? {
 // Moves the snail on by one square, or else says why not.
 pub fn Board.step(edit self, snail: Int, to: Square) -> Refusal? {
   claim result == (old self).refusal(snail, to)
+  claim every later: Board {
+    if (old self).is_start_of(later) and later.trails[snail].get(old @trails[snail].size) == to {
+      result is none
+    }
+  }
+
   claim @trails[snail] == old @trails[snail] + if result is none { [to] } else { [] }
   claim every other in 0..@trails.size { other == snail or @trails[other] == old @trails[other] }
   claim identical(@parcel, old @parcel)
@@ -143,6 +149,12 @@ pub spec fn Board.can_walk(self, snail: Int, way: [Square]) -> Bool {
 pub spec fn Board.is_same_apart_from(self, snail: Int, before: Board) -> Bool {
   identical(@parcel, before.parcel)
     and every other in 0..@trails.size { other == snail or @trails[other] == before.trails[other] }
+}
+
+// Whether the snails could go on from here to make the other board.
+pub spec fn Board.is_start_of(self, later: Board) -> Bool {
+  identical(@parcel, later.parcel)
+    and every snail, trail in @trails { trail.is_prefix_of(later.trails[snail]) }
 }
 
 // The same parcel, with every snail back at its start.
