@@ -1,7 +1,10 @@
 import test_tabs { css, wait }
 import vectors
-import ./player { Player, basil_way, bertie_stamp, bertie_way, blue, green, poppy_way, red }
+import ./player {
+  Player, basil_way, bertie_stamp, bertie_way, blue, green, poppy_way, red, turquoise,
+}
 import ./rules/samples { square }
+import ./unfolding/bridges { Bridge, bridges_of }
 
 with test_tabs
 
@@ -55,4 +58,37 @@ test "with reduced motion, a turn is over by the next frame" {
   turned = player.lens.camera.rotation.times(about(direction(:top), -pose.quarter_turn))
   player.lens.camera = Camera.around(player.solution.parcel.shape.squares().map(Pose.of), turned)
   expect player.sees(poppy_way[6], red, spot: vectors.vec2(-0.23, 0.23))
+}
+
+test "a dotted arc in the snail's color joins the ends of a torn trail" {
+  set_time_limit(2m)
+  player = Player(number: 15)
+  player.tab.set_reduced_motion(true)
+  for _ in player.solution.trails { player.tab.press("h") }
+  wait(1s)
+
+  var paper = Unwrapping(player.solution, player.lens.camera, player.lens.size)
+  paper.advance(7.0, true)
+  lens = Lens(paper.camera(), player.lens.size)
+  [bridge] = bridges_of(Scene.of(player.solution).tracks[5], paper.poses(), lens)
+    else panic("Winkle's trail is torn just once")
+  points = points_along(bridge, 0.15 * lens.scale)
+  for dot in 0..points.size by 2 { expect player.sees_at(points[dot], turquoise) }
+
+  // The second half of the arc passes over Winkle's own trail, which shows through its gaps.
+  for gap in 1..points.size / 2 by 2 { expect not player.sees_at(points[gap], turquoise) }
+}
+
+// Points that are this far apart along the arc, from its start.
+fn points_along(bridge: Bridge, spacing: F64) -> List<Point> {
+  var points = List<Point>(), last = bridge.from, length = 0.0
+  for i in 0..=5000 {
+    t = F64(i) / 5000.0
+    point = bridge.from.mix(bridge.bulge, t).mix(bridge.bulge.mix(bridge.to, t), t)
+    length += (point - last).length()
+    last = point
+    if length >= F64(points.size) * spacing { points.push(point) }
+  }
+
+  points
 }

@@ -71,6 +71,7 @@ pub const white = 0xfffaf0
 pub const red = 0xdd3640
 pub const blue = 0x2468dd
 pub const green = 0x1d9a4e
+pub const turquoise = 0x2cc6dc
 
 // The first parcel is a carton of 3 by 2 by 3, with one of 2 by 2 by 2 on its back left corner.
 pub const poppy_start = square(2, 1, 2, :top)

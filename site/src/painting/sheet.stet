@@ -3,6 +3,7 @@ import browser
 import ../scene/camera { Lens }
 import ../scene/pose { Pose, compass }
 import ../scene/scene { Scene, Stretch }
+import ../unfolding/bridges { bridges_of }
 import ./paper { along_border }
 import ./pen { Color, Pen, dot, line, lit, stroke_with }
 
@@ -22,19 +23,15 @@ pub fn paint_tear(pen: Pen, border: Int) {
   line(pen, ragged, "#fcf0d6", 0.05)
 }
 
-// A trail that would lie on top of itself has to be torn, and a dotted arc then joins its ends.
+// The pen is set to the canvas.
 pub fn paint_bridges(pen: Pen, lens: Lens, poses: [Pose], track: [Stretch], color: Color) {
   pen.save()
   pen.line_cap = :round
   pen.set_line_dash([0.0, 0.3 * lens.scale])
-  for i in 1..track.size {
-    from = lens.project(poses[track[i - 1].patch].at(track[i - 1].bend.exit))
-    to = lens.project(poses[track[i].patch].at(track[i].bend.entry))
-    if (to - from).length() < 1.0 { continue }
-    bulge = from.mix(to, 0.5) + (to - from).perpendicular() * 0.3
+  for bridge in bridges_of(track, poses, lens) {
     pen.begin_path()
-    pen.move_to(from.x, from.y)
-    pen.quadratic_curve_to(bulge.x, bulge.y, to.x, to.y)
+    pen.move_to(bridge.from.x, bridge.from.y)
+    pen.quadratic_curve_to(bridge.bulge.x, bridge.bulge.y, bridge.to.x, bridge.to.y)
     stroke_with(pen, "white", 0.22 * lens.scale)
     stroke_with(pen, lit(color, 1.0), 0.16 * lens.scale)
   }

@@ -63,13 +63,13 @@ pub fn muddled(take board: Board, steps: Int, edit rng: Rng) -> Board {
 }
 
 // Another way to solve a solved parcel, with trails that coil as a player's may. Snails start over
-// in pairs, since one alone would have room for nothing but its old trail.
+// a few at a time, since one alone would have room for nothing but its old trail.
 pub fn rerouted(take board: Board, edit rng: Rng) -> Board {
-  for _ in 0..20 {
-    pair = rng.sample(board.snails(), 2)
+  for _ in 0..200 {
+    few = rng.sample(board.snails(), rng.between(2, 3))
     var tried = copy board
-    for snail in pair { tried.shorten(snail, 1) }
-    for snail in pair { blunder_home(edit tried, snail, edit rng) }
+    for snail in few { tried.shorten(snail, 1) }
+    for snail in few { blunder_home(edit tried, snail, edit rng) }
     if tried.is_solved() { board = tried }
   }
 

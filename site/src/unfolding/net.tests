@@ -1,7 +1,7 @@
 import ../making/puzzle { Puzzle }
-import ../making/recipes { ParcelNumber }
+import ../making/recipes { ParcelNumber, last_parcel }
 import ../rules/parcel { Parcel }
-import ../rules/samples { carton, taped }
+import ../rules/samples { carton, muddled, rerouted, taped }
 
 test "a cube's wrapping is torn along seven of its twelve edges" {
   cube = Parcel { shape: taped([carton((0, 0, 0), (0, 0, 0))]) }
@@ -11,21 +11,40 @@ test "a cube's wrapping is torn along seven of its twelve edges" {
 
 test "a net has every square once, and none on top of another" {
   set_time_limit(2m)
-  solution = Puzzle.numbered(ParcelNumber(each(1..=24))).solution
-  tiles = Net.of(solution).tiles
-  expect tiles.map(tile => tile.square).sorted()
-    == List.filled_by(solution.parcel.shape.squares().size, i => i)
-  expect Set.of(tiles.map(tile => (tile.x, tile.y))).size == tiles.size
+  number = ParcelNumber(each(1..=last_parcel))
+  solution = Puzzle.numbered(number).solution
+  var rng = random.new(number)
+  for board in [
+    solution,
+    rerouted(solution, edit rng),
+    muddled(solution.cleared(), 400, edit rng),
+  ] {
+    tiles = Net.of(board).tiles
+    expect tiles.map(tile => tile.square).sorted()
+      == List.filled_by(board.parcel.shape.squares().size, i => i)
+    expect Set.of(tiles.map(tile => (tile.x, tile.y))).size == tiles.size
+  }
+}
+
+test "the generated trails are torn on no more than 55 of the parcels" {
+  set_time_limit(2m)
+  solutions = List.filled_by(last_parcel, i => Puzzle.numbered(ParcelNumber(i + 1)).solution)
+  expect solutions.count(has_a_broken_trail) <= 55
+}
+
+fn has_a_broken_trail(board: Board) -> Bool {
+  squares = board.parcel.shape.squares()
+  tiles = Map.of(Net.of(board).tiles, tile => (squares[tile.square], tile))
+  board.trails.any(trail => {
+    laid = trail.filter_map(square => tiles.get(square))
+    gaps = List.filled_by(
+      trail.size - 1,
+      i => (laid[i + 1].x - laid[i].x).abs() + (laid[i + 1].y - laid[i].y).abs(),
+    )
+    gaps.any(gap => gap != 1)
+  })
 }
 
 test "the first parcels' trails each lie in one unbroken line" {
-  solution = Puzzle.numbered(each(1, 2, 3)).solution
-  squares = solution.parcel.shape.squares()
-  tiles = Map.of(Net.of(solution).tiles, tile => (squares[tile.square], tile))
-  for trail in solution.trails {
-    laid = trail.filter_map(square => tiles.get(square))
-    for i in 1..trail.size {
-      expect (laid[i].x - laid[i - 1].x).abs() + (laid[i].y - laid[i - 1].y).abs() == 1
-    }
-  }
+  expect not has_a_broken_trail(Puzzle.numbered(each(1, 2, 3)).solution)
 }
