@@ -1,10 +1,12 @@
 // Finds the smallest turn that brings some squares into view.
 import vectors { vec3 }
 import extra/space
-import ../rules/grid { Cube, Side, Square }
+import extra/space/shapes
+import ../rules/carton { Carton }
+import ../rules/grid { Side, Square }
 import ../rules/shape { Shape }
 import ./camera { Camera }
-import ./pose { Pose, Rotation, Vector, direction }
+import ./pose { Pose, Rotation, Vector, direction, middle }
 
 // A square that's seen more nearly edge-on than this cosine is too thin to aim at.
 const least_facing = 0.38
@@ -20,17 +22,14 @@ fn corner_views() -> List<Vector> {
 // `viewpoint` is the direction from the parcel to the viewer.
 pub fn is_in_view(shape: Shape, square: Square, viewpoint: Vector) -> Bool {
   if direction(square.side).dot(viewpoint) < least_facing { return false }
-  center = Pose.of(square).center
-  for step in 1..40 {
-    if shape.is_solid(cube_at(center + viewpoint * F64(step) * 0.2)) { return false }
-  }
-
-  true
+  eye_line = shapes.Ray.new(Pose.of(square).center + viewpoint * 0.2, viewpoint)
+    else panic("a viewpoint is a direction")
+  shape.cartons.all(carton => eye_line.intersect_bounds(outline(carton)) is none)
 }
 
-fn cube_at(place: Vector) -> Cube {
-  whole = place.map(F64.round)
-  Cube { x: whole.x.to_int_clamped(), y: whole.y.to_int_clamped(), z: whole.z.to_int_clamped() }
+// This is a little too large, so that a line of sight that grazes a carton counts as blocked.
+fn outline(carton: Carton) -> space.Bounds<F64> {
+  space.Bounds { low: middle(carton.low), high: middle(carton.high) }.expand(0.51)
 }
 
 // Shows `square`, and as many of the others as can be seen with it. Returns none if no turn would

@@ -1,21 +1,35 @@
+import random
 import vectors { vec2 }
 import ../making/puzzle { Puzzle }
+import ../making/recipes { ParcelNumber, last_parcel }
 import ../rules/samples { doorstep, square }
 import ./camera { Lens }
 import ./rig { Rig }
 
-test "any square can be turned to where the pointer reaches it" {
-  shape = Puzzle.numbered(each(5, 8, 11, 12)).solution.parcel.shape
-  squares = shape.squares()
-  var rig = Rig(Camera.facing(shape))
-  for wanted in squares {
-    if turn_to_show(rig.goal, shape, wanted, shape.neighbors(wanted)) is some(turn) {
-      rig.turn(turn)
-    }
+fn expect_reachable(edit rig: Rig, shape: Shape, wanted: Square, others: [Square]) {
+  if turn_to_show(rig.goal, shape, wanted, others) is some(turn) { rig.turn(turn) }
+  lens = Lens(rig.goal, vec2(600.0, 400.0))
+  expect lens.pick(shape.squares(), lens.project(Pose.of(wanted).center)) == wanted
+}
 
-    lens = Lens(rig.goal, vec2(600.0, 400.0))
-    expect lens.pick(squares, lens.project(Pose.of(wanted).center)) == wanted
+test "any square of any parcel can be turned to where the pointer reaches it" {
+  set_time_limit(2m)
+  number = ParcelNumber(each(1..=last_parcel))
+  shape = Puzzle.numbered(number).solution.parcel.shape
+  var rig = Rig(Camera.facing(shape)), rolled = copy rig, rng = random.new(number)
+  for wanted in shape.squares() {
+    expect_reachable(edit rig, shape, wanted, shape.neighbors(wanted))
+
+    // A player's hand can leave the parcel at any angle.
+    rolled.roll(vec2(rng.float(), rng.float()) * 6.0)
+    expect_reachable(edit rolled, shape, wanted, rng.sample(shape.neighbors(wanted), rng.below(4)))
   }
+}
+
+test "a square is out of view if a carton's brink only just hides its middle" {
+  step = square(1, 0, 0, :top)
+  expect not is_in_view(doorstep(), step, vec3(-0.51, 1.0, 0.0).normalize_or_zero())
+  expect is_in_view(doorstep(), step, vec3(-0.47, 1.0, 0.0).normalize_or_zero())
 }
 
 test "the parcel is turned to show what's over a brink, and is otherwise left alone" {
