@@ -42,6 +42,20 @@ test "two tabs on one parcel share its trails, and neither can undo the other's"
   expect one.tally()[0] == "2 of 3" and one.tab.is_disabled("Undo")
 }
 
+test "two tabs on different parcels don't save over each other's trails" {
+  set_time_limit(2m)
+  (one, other) = (Player(), Player(number: 2))
+  for player in [one, other, one, other, other] { player.tab.press("h") }
+  expect one.tally()[0] == "2 of 3" and not one.tab.is_disabled("Undo")
+
+  // A reload opens the parcel that was chosen last, in any tab.
+  one.tab.reload()
+  expect one.tally()[0] == "3 of 4"
+  other.tab.click("Postbag")
+  other.tab.click(css(".ticket", showing: "Mrs. Thimble"))
+  expect other.tally()[0] == "2 of 3"
+}
+
 test "the last parcel has no next one" {
   set_time_limit(2m)
   player = Player(number: 120)
