@@ -116,6 +116,7 @@ pub fn Progress.restore(self, number: Int, solution: Board) -> Board {
     every trail in result.trails { trail.size == 1 }
   }
 
+  // If what's saved is some board's trails on this parcel, they all come back whole.
   claim every played: Board {
     if identical(played.parcel, solution.parcel)
         and @entries.get(number) is some(entry)
@@ -127,7 +128,6 @@ pub fn Progress.restore(self, number: Int, solution: Board) -> Board {
   var board = solution.cleared()
   entry = @entries.get(number) else return board
   for snail in 0..min(board.trails.size, entry.trails.size) {
-    invariant identical(board.parcel, solution.parcel)
     invariant every later in snail..board.trails.size { board.trails[later].size == 1 }
     invariant every played: Board {
       if identical(played.parcel, solution.parcel) and traces_all(entry.trails, played) {
@@ -153,7 +153,6 @@ fn retrace(edit board: Board, snail: Int, borders: [Border]) {
   }
 
   for i, border in borders {
-    invariant board.is_same_apart_from(snail, old board)
     invariant every played: Board {
       if (old board).is_start_of(played)
           and traces(borders, board.parcel.shape, played.trails[snail]) {

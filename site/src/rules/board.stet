@@ -119,6 +119,8 @@ pub fn Board.refusal(self, snail: Int, to: Square) -> Refusal? {
 // Moves the snail on by one square, or else says why not.
 pub fn Board.step(edit self, snail: Int, to: Square) -> Refusal? {
   claim result == (old self).refusal(snail, to)
+
+  // Any board's trails can be walked again, in any order, which is how saved ones come back.
   claim every later: Board {
     if (old self).is_start_of(later) and later.trails[snail].get(old @trails[snail].size) == to {
       result is none

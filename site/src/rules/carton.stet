@@ -14,11 +14,7 @@ pub fn Carton.cubes(self) -> List<Cube> {
 
   var cubes = List<Cube>()
   for x in @low.x..=@high.x {
-    invariant @lists_up_to(cubes, x, @low.y, @low.z)
-
     for y in @low.y..=@high.y {
-      invariant @lists_up_to(cubes, x, y, @low.z)
-
       for z in @low.z..=@high.z {
         invariant @lists_up_to(cubes, x, y, z)
 
@@ -30,6 +26,7 @@ pub fn Carton.cubes(self) -> List<Cube> {
   cubes
 }
 
+// The list has each cube that comes before this place, once.
 spec fn Carton.lists_up_to(self, cubes: [Cube], x: Int, y: Int, z: Int) -> Bool {
   cubes.all_distinct(cube => cube) and every cube: Cube {
     cubes.has(cube) == (@holds(cube) and (cube.x, cube.y, cube.z) < (x, y, z))

@@ -39,9 +39,10 @@ pub fn lead(edit board: Board, snail: Int, target: Square) -> Refusal? {
   var refusals = List<Refusal>()
   for tried, way in ways.sorted_by(one => one.has(stamp)) {
     invariant identical(board, old board)
+
+    // An allowed single step is the only way, so it's taken at the first try.
     invariant tried == 0 or not (old board).can_walk(snail, [target])
 
-    prove if (old board).can_walk(snail, [target]) { way == [target] }
     last = way.find(stamp) else (way.size - 1)
     refusals.push(walk(edit board, snail, way[..last + 1]) else return none)
   }
@@ -76,6 +77,8 @@ pub fn walk(edit board: Board, snail: Int, way: [Square]) -> Refusal? {
   for i, square in way {
     invariant board.is_same_apart_from(snail, old board)
     invariant board.trails[snail] == old board.trails[snail] + way[..i]
+
+    // The steps so far were allowed, so the way is refused only if one of the rest is.
     invariant (old board).can_walk(snail, way[..i])
 
     if board.step(snail, square) is some(refusal) {

@@ -50,7 +50,6 @@ pub fn Shape.squares(self) -> List<Square> {
   cubes = @cubes()
   var squares = List<Square>()
   for i, cube in cubes {
-    invariant squares.all_distinct(square => square)
     invariant every square: Square {
       squares.has(square) == (@is_paper(square) and cubes[..i].has(square.cube))
     }
@@ -67,7 +66,6 @@ fn Shape.cubes(self) -> List<Cube> {
 
   var cubes = List<Cube>()
   for i, carton in @cartons {
-    invariant cubes.all_distinct(cube => cube)
     invariant every cube: Cube { cubes.has(cube) == fills(@cartons[..i], cube) }
 
     cubes.append(carton.cubes())
