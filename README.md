@@ -22,31 +22,80 @@ The page is written in Stet, whose pages are experimental, and has been tried on
 
 ## The rules that it keeps
 
-These are **proved** of every board, whether it comes from play, a hint, a save or the generator.
+### Proved
+
 The proofs say nothing about a call that panics, as one would for coordinates too large for an Int.
+They stop at the page's handlers, so it's only tested that a drag, a key or a button makes the right
+call, and that each move is then saved.
+
+**The paper.**
+
+- No two boxes overlap, or touch along just an edge with air on both sides of it.
+- Each edge of a square belongs to just one other square, which is where crossing it leads.
+- The list of squares has all of the parcel's outside, once, and nothing else.
+
+**Every board,** whether it comes from play, a hint, a save or the generator.
 
 - No square holds two trails, or the same trail twice.
 - Trails stay on the paper, and address squares hold none.
-- A trail begins where its snail did, and each of its squares shares an edge with the one before. No
-  third square has that edge, unless two boxes touch along that edge alone.
-- No trail crosses taut string.
-- A single step is refused just when it would break one of those rules, land on another snail's
-  stamp, or go on past the snail's own. It changes no other snail's trail.
+- A trail begins where its snail did, and each of its squares shares an edge with the one before.
+- No trail crosses taut string, steps onto another snail's stamp, or goes on past its own.
+- A single step is refused just when it would break one of those rules.
 - A parcel counts as solved just when every trail ends on its own stamp.
+- The count of bare squares is the number that have neither a trail nor the address.
 
-It's also proved that recording a move never lowers a postmark that has been earned.
+**Leading a snail.**
 
-One rule is **checked on every call.** A parcel is made by covering its paper with trails, and then
-putting snails and stamps on their ends. Those trails are walked by the player's own rules, and the
-parcel is thrown away unless they solve it with no square bare.
+- A lead that's refused changes nothing, and no lead changes another snail's trail.
+- Any other lead takes the trail back to the square that was asked for, or adds one to three steps
+  that end on that square or on the snail's stamp.
+- A single step that the rules allow is always taken. Which longer or backward leads are taken, and
+  the reason that's given for a refusal, are only tested.
 
-The rest is **only tested:**
+**Hints,** given the same parcel's solution.
 
-- All 120 parcels do get made, with trails that cover them and no boxes that touch along just an edge.
-- Listing a parcel's squares, counting the bare ones, and placing its string and its address.
-- The unfolded paper has each square once, with none on top of another, in a sample of parcels.
-- What's drawn, which square the pointer is on, the keys, Undo, hints and saving. The page tests read
-  pixels back from the canvas. No test listens to the sound.
+- A hint picks a snail whose trail isn't the solution's, whenever there is one. Which of them it picks
+  is only tested.
+- It lays that snail's whole trail, and no other trail can block it.
+- Another trail is cut just before its first square that's in the way, and is otherwise left whole. So
+  a trail that follows the solution is never cut.
+
+**Saving.** The browser's storage, and sharing it between tabs, are only tested.
+
+- A board earns first class just when it's solved with no square bare, and delivered just when it's
+  solved with some bare.
+- Recording a move gives the parcel the better of that postmark and the one that it had earned. It
+  leaves every other parcel's postmark and trails alone. No method of the record lowers an earned
+  postmark.
+- Recorded trails come back exactly, on the same parcel, and the record reads back from its JSON. That
+  a number keeps its parcel is only tested.
+
+### Checked on every call
+
+A parcel is made by covering its paper with trails, and then putting snails and stamps on their ends.
+Those trails are walked by the player's own rules, and the parcel is thrown away unless they solve it
+with no square bare.
+
+### Only tested
+
+On all 120 parcels:
+
+- Each does get made, follows its recipe, and matches the checksum that it was published with. That
+  runs as native code, and `stet test --js site/src/making/puzzle.tests` runs it as JavaScript.
+- The unfolded paper has each square once, with none on top of another, and fits the canvas. An arc
+  joins the two ends wherever a trail is torn, and nowhere else. That's tried with the generated
+  trails, with rerouted ones where the test finds some, and with random unfinished ones.
+- Every square can be turned into view and pointed at, from a random angle too.
+- The layout that's painted has taut string just where string stops a snail, and one arch wherever
+  it can be passed.
+
+On a few parcels, in Chromium:
+
+- The pointer, the keys, Undo, and loading a save from the page's first version.
+- What's drawn, by reading pixels back from the canvas. That includes the string that's in clear view
+  on two sides of four parcels, and the dots of one arc.
+
+No test listens to the sound.
 
 ## Choices where the brief is silent
 
@@ -56,8 +105,9 @@ The rest is **only tested:**
 - The wrapping is torn between the trails, so that each lies in one line. A trail that would overlap
   itself or the rest of the sheet is torn too, and a dotted arc joins its ends. Now and then the paper
   comes off in more than one piece.
-- A parcel comes from its number alone. Changing anything in making/ may change the parcels, and
-  saved trails then stop at the first step that no longer fits.
+- A parcel comes from its number alone. A change to making/, or to the order of a shape's squares, may
+  change the parcels, and a test then fails. Saved trails would stop at the first step that no longer
+  fits.
 
 ## The code
 
@@ -65,9 +115,9 @@ It's all in site/src. The five folders have no vars or views.
 
 | | |
 |-|-|
-| rules/ | The grid, the parcel, and the board with its claims |
+| rules/ | The grid, the parcel, the board, leading and hints, with their claims |
 | making/ | The generator: stacking, wrapping, weaving trails, and picking the most tangled weave |
-| unfolding/ | Tearing the paper into a flat net, and swinging it open |
+| unfolding/ | Tearing the paper into a flat net, swinging it open, and joining torn trails |
 | scene/ | Where things are in space, and the camera |
 | painting/ | Drawing on the 2D canvas |
 | play, progress | The game's state, and what's saved of it |
