@@ -115,3 +115,15 @@ test "the page stands up to random steps" {
   set_time_limit(3m)
   Player().tab.run_random_steps(40)
 }
+
+// On the third parcel, Poppy starts beside taut string, and one square from a slack loop.
+test "an arrow doesn't take a snail across taut string to its own trail" {
+  player = Player(number: 3)
+  for key in ["down", "left", "up"] { player.tab.press(key) }
+  expect roster(player)[0] == "3 steps"
+
+  // The parcel has turned to show its back, which puts the string below her.
+  player.tab.press("down")
+  expect roster(player)[0] == "3 steps"
+  expect player.remark() == "Poppy can't get under taut string. Look for a slack loop."
+}
