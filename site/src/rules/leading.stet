@@ -30,6 +30,13 @@ pub fn lead(edit board: Board, snail: Int, target: Square) -> Refusal? {
     result is none and board.trails[snail] == was + [target]
   }
 
+  // Taut string stops a snail whatever is beyond it, but never keeps it from going back a step.
+  claim if board.parcel.shape.are_adjoining((old board).head(snail), target) {
+    board.parcel.can_cross((old board).head(snail), target) or result is not none
+  }
+
+  claim if was.size > 1 and target == was[was.size - 2] { result is none }
+
   ways = direct_ways(board.parcel.shape, board.head(snail), target)
   if ways.is_empty() { return :too_far }
   if back_up(edit board, snail, target) { return none }

@@ -1,5 +1,6 @@
 import random
 import ../making/puzzle { Puzzle }
+import ./parcel { Parcel, Tension }
 import ./samples { front, letter, muddled, square }
 
 test "a snail catches up with the pointer by whichever direct way is open" {
@@ -66,6 +67,32 @@ test "a snail comes to a square just when it's near, and on its trail or by an o
         expect board.trails[snail].size <= before.trails[snail].size + steps
       } else {
         expect refusal == :too_far
+      }
+    }
+  }
+}
+
+// Whether a way of just this many steps gets there without meeting taut string.
+fn is_unstrung(parcel: Parcel, from: Square, to: Square, steps: Int) -> Bool {
+  if steps == 0 { return from == to }
+  from.side.headings().any(heading => {
+    parcel.string.get(from.edge(heading)) != Tension.taut
+      and is_unstrung(parcel, parcel.shape.across(from, heading), to, steps - 1)
+  })
+}
+
+test "a snail is led back to a nearby square of its trail unless taut string is in the way" {
+  set_time_limit(2m)
+  solution = Puzzle.numbered(each(3, 4, 15, 21, 22, 91)).solution
+  for snail, trail in solution.trails {
+    for at, head in trail {
+      for target in trail[..at] {
+        steps = distance(solution.parcel.shape, head, target) else continue
+        var board = copy solution
+        board.shorten(snail, at + 1)
+        is_clear = is_unstrung(board.parcel, head, target, steps)
+        expect lead(edit board, snail, target) == if is_clear { none } else { some(:taut_string) }
+        expect board.head(snail) == if is_clear { target } else { head }
       }
     }
   }
