@@ -49,8 +49,9 @@ call, and that each move is then saved.
 - A lead that's refused changes nothing, and no lead changes another snail's trail.
 - Any other lead takes the trail back to the square that was asked for, or adds one to three steps
   that end on that square or on the snail's stamp.
-- A single step that the rules allow is always taken. Which longer or backward leads are taken, and
-  the reason that's given for a refusal, are only tested.
+- A single step that the rules allow is always taken, and so is one step back along the trail.
+- A snail is never led to the next square across taut string, even if its own trail is there.
+- Which longer leads are taken, and the reason that's given for a refusal, are only tested.
 
 **Hints,** given the same parcel's solution.
 

@@ -2,13 +2,14 @@
 // break a rule.
 import ./board { Board, Refusal }
 import ./grid { Square }
+import ./parcel
 import ./shape { Shape }
 
 // A quick pointer skips squares, so a snail will come this many steps to catch up.
 const reach = 3
 
 // Takes the snail to a nearby square by a most direct way, or back to it if it's on its trail. It
-// never makes a detour, since finding those is the puzzle.
+// never makes a detour, since finding those is the puzzle, and taut string stops it either way.
 pub fn lead(edit board: Board, snail: Int, target: Square) -> Refusal? {
   spec was = old board.trails[snail]
   claim if result is not none { identical(board, old board) }
@@ -39,6 +40,10 @@ pub fn lead(edit board: Board, snail: Int, target: Square) -> Refusal? {
 
   ways = direct_ways(board.parcel.shape, board.head(snail), target)
   if ways.is_empty() { return :too_far }
+  if board.trails[snail].has(target) and is_behind_taut_string(board, snail, target) {
+    return :taut_string
+  }
+
   if back_up(edit board, snail, target) { return none }
 
   // A way over the snail's own stamp ends there, so it's tried last.
@@ -55,6 +60,35 @@ pub fn lead(edit board: Board, snail: Int, target: Square) -> Refusal? {
   }
 
   refusals[0]
+}
+
+// Whether every direct way to the target meets taut string.
+fn is_behind_taut_string(board: Board, snail: Int, target: Square) -> Bool {
+  spec trail = board.trails[snail]
+  spec is_previous = trail.size > 1 and target == trail[trail.size - 2]
+  claim if board.parcel.shape.are_adjoining(board.head(snail), target) {
+    result or board.parcel.can_cross(board.head(snail), target)
+  }
+
+  claim if is_previous { not result }
+
+  head = board.head(snail)
+  proof {
+    if is_previous { parcel.crossing_goes_both_ways(board.parcel, target, head) }
+  }
+
+  prove if is_previous {
+    board.parcel.can_cross(target, head) and board.parcel.shape.has_square(target)
+  }
+
+  for tried, way in direct_ways(board.parcel.shape, head, target) {
+    invariant tried == 0 or not is_previous
+
+    prove if board.parcel.shape.are_adjoining(head, target) { way == [target] }
+    if board.parcel.is_passable(head, way) { return false }
+  }
+
+  true
 }
 
 // Returns false if the square isn't on the snail's trail.

@@ -53,7 +53,7 @@ fn can_step_to(board: Board, snail: Int, target: Square, steps: Int) -> Bool {
   })
 }
 
-test "a snail comes to a square just when it's near, and on its trail or by an open direct way" {
+test "a snail comes to a square just when it's near, and a direct way to it is open" {
   set_time_limit(2m)
   var rng = random.new(each(0..12))
   before = muddled(Puzzle.numbered(6).solution.cleared(), 40, edit rng)
@@ -63,7 +63,12 @@ test "a snail comes to a square just when it's near, and on its trail or by an o
       refusal = lead(edit board, snail, target)
       if distance(before.parcel.shape, before.head(snail), target) is some(steps) {
         expect (board.head(snail) == target)
-          == (before.trails[snail].has(target) or can_step_to(before, snail, target, steps))
+          == if before.trails[snail].has(target) {
+            is_unstrung(before.parcel, before.head(snail), target, steps)
+          } else {
+            can_step_to(before, snail, target, steps)
+          }
+
         expect board.trails[snail].size <= before.trails[snail].size + steps
       } else {
         expect refusal == :too_far

@@ -31,6 +31,29 @@ pub spec fn Parcel.can_cross(self, from: Square, to: Square) -> Bool {
     and not @is_taut(from, heading)
 }
 
+pub proof fn crossing_goes_both_ways(parcel: Parcel, from: Square, to: Square) {
+  require parcel.shape.has_square(from) and parcel.can_cross(from, to)
+  claim parcel.shape.are_adjoining(to, from)
+  claim if parcel.shape.heading_to(to, from) is some(heading) { not parcel.is_taut(to, heading) }
+}
+
+// Whether the string would let a snail go this way from the square.
+pub fn Parcel.is_passable(self, from: Square, way: [Square]) -> Bool {
+  claim result == every i, to in way {
+    @can_cross(if i == 0 { from } else { way[i - 1] }, to)
+  }
+
+  claim if way.size == 1 and @shape.has_square(way[0]) and @can_cross(way[0], from) { result }
+
+  for i, to in way {
+    at = if i == 0 { from } else { way[i - 1] }
+    heading = @shape.heading_to(at, to) else return false
+    if @is_taut(at, heading) { return false }
+  }
+
+  true
+}
+
 // A snail won't leave its own stamp, or step onto another's.
 pub spec fn Parcel.stamps_allow(self, snail: Int, from: Square, to: Square) -> Bool {
   every i, owner in @snails {

@@ -132,6 +132,8 @@ pub fn Shape.neighbors(self, square: Square) -> List<Square> {
 }
 
 pub spec fn Shape.are_adjoining(self, from: Square, to: Square) -> Bool {
+  claim if result { from != to }
+
   any heading: Side {
     from.side.is_perpendicular_to(heading) and @across(from, heading) == to
   }
