@@ -1,6 +1,6 @@
 import test_tabs { css, wait }
 import ./player {
-  Player, basil_start, bertie_start, blue, brown, green, poppy_start, poppy_way, red,
+  Player, basil_start, bertie_start, bertie_way, blue, brown, green, poppy_start, poppy_way, red,
 }
 import ./rules/samples { square }
 
@@ -129,4 +129,28 @@ test "resting on the middle of a trail doesn't turn the parcel to its snail" {
   player.hold([poppy_start])
   wait(1s)
   expect not has_turned(player)
+}
+
+test "where two snails meet in a nook, a press picks up the one whose shell is on top" {
+  player = Player()
+  player.drag(bertie_way[..3])
+  player.drag([poppy_start, square(2, 1, 1, :top), square(2, 1, 0, :top)])
+  on_blue = player.shell_on(bertie_way[2]) + vec2(0.0, 0.1) * player.lens.scale
+  expect player.sees_at(on_blue, blue)
+  player.tap_at(on_blue)
+  expect player.remark().starts_with("Drag Bertie")
+}
+
+// On this parcel, Basil's square is out of sight, and his shell shows in front of Winkle's trail.
+test "a tap on a snail that peeps round a carton turns to it, and cuts no trail" {
+  player = Player(number: 23)
+  var board = copy player.solution
+  board.shorten(2, 1)
+  player.take_over(23, board)
+  on_green = player.shell_on(board.head(2)) + vec2(-0.15, -0.18) * player.lens.scale
+  expect player.sees_at(on_green, green)
+  player.tap_at(on_green)
+  expect player.tally()[0] == "7 of 8" and player.remark().starts_with("Drag Basil")
+  wait(1s)
+  expect not player.sees_at(on_green, green)
 }

@@ -1,8 +1,10 @@
 // Steps for the page tests to share. They aim at a parcel as it's first shown.
+import json
 import test_tabs { BrowserTab, css, open_blank_tab, wait }
 import vectors { vec2 }
 import ./making/puzzle { Puzzle }
 import ./making/recipes { ParcelNumber }
+import ./progress { Progress }
 import ./rules/board { Board }
 import ./rules/grid { Square }
 import ./rules/samples { square }
@@ -28,7 +30,26 @@ pub fn Player.new(number: ParcelNumber = 1) -> Player {
   }
 }
 
+// Puts these trails on the parcel, as another tab would, and waits for the snails to crawl them.
+pub fn Player.take_over(self, number: ParcelNumber, board: Board) {
+  var progress = Progress()
+  progress.record(number, board)
+  @tab.store(:local, "progress", json.encode(progress))
+  wait(2s)
+}
+
 pub fn Player.point_of(self, square: Square) -> Point { @lens.project(Pose.of(square).center) }
+
+// This is near the middle of the shell of a snail that's on the square.
+pub fn Player.shell_on(self, square: Square) -> Point {
+  @lens.project(Pose.of(square).at(vec2(0.0, 0.0), height: 0.33))
+}
+
+pub fn Player.tap_at(self, point: Point) {
+  @tab.point_at(css("canvas"), point.x, point.y)
+  @tab.pointer_down()
+  @tab.pointer_up()
+}
 
 pub fn Player.point_at(self, square: Square) {
   @tab.point_at(css("canvas"), @point_of(square).x, @point_of(square).y)
