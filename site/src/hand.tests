@@ -1,8 +1,12 @@
+import random
 import test_tabs { css, wait }
 import ./player {
   Player, basil_start, bertie_start, bertie_way, blue, brown, green, poppy_start, poppy_way, red,
 }
-import ./rules/samples { square }
+import ./rules/board { Board }
+import ./rules/samples { muddled, square }
+import ./scene/pose { compass }
+import ./village { character }
 
 with test_tabs
 
@@ -153,4 +157,39 @@ test "a tap on a snail that peeps round a carton turns to it, and cuts no trail"
   expect player.tally()[0] == "7 of 8" and player.remark().starts_with("Drag Basil")
   wait(1s)
   expect not player.sees_at(on_green, green)
+}
+
+// How close together the two closest shells show.
+fn elbow_room(player: Player, board: Board) -> F64 {
+  shells = board.snails().map(snail => player.shell_on(board.head(snail)))
+  gaps = board.snails().flat_map(i => shells[..i].map(other => (other - shells[i]).length()))
+  gaps.min() else panic("a parcel has several snails")
+}
+
+test "wherever a snail's shell shows, a press picks that snail and changes no trail" {
+  set_time_limit(2m)
+  number = each(1, 12, 23, 60, 120)
+  player = Player(number: number)
+  var rng = random.new(number), presses = 0
+  drawn = List.filled_by(40, _ => muddled(player.solution.cleared(), rng.below(60), edit rng))
+  for board in drawn.sorted_by(one => elbow_room(player, one))[..3] {
+    player.take_over(number, board)
+    tally = player.tally()
+    for way in compass {
+      for snail in board.snails() {
+        point = player.shell_on(board.head(snail)) + way * 0.15 * player.lens.scale
+        if not player.sees_at(point, character(snail).color) { continue }
+
+        // The touch is broken off, since a tap could turn the parcel.
+        player.tab.finger_down(css("canvas"), point.x, point.y)
+        expect player.tab.texts(css(".snail[aria-pressed=true] b")) == [character(snail).title]
+        player.tab.cancel_touch()
+        presses += 1
+      }
+    }
+
+    expect player.tally() == tally
+  }
+
+  expect presses >= 10
 }
