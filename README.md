@@ -93,6 +93,7 @@ On all 120 parcels:
 On a few parcels, in Chromium:
 
 - The pointer, the keys, Undo, and loading a save from the page's first version.
+- A press picks the snail whose shell is painted there, even in a crowd or round a corner.
 - What's drawn, by reading pixels back from the canvas. That includes the string that's in clear view
   on two sides of four parcels, and the dots of one arc.
 

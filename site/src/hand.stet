@@ -10,7 +10,13 @@ import ./scene/pose { Point, Pose }
 
 // A trail that's `touching` isn't changed until the pointer moves or lifts, since a second finger
 // may be on its way. `offset` is from the pointer to the spot that it's steering.
-type Grip = idle | turning | touching(square: Square, offset: Point) | leading(offset: Point)
+// `calling` is for a snail that shows while its square doesn't, and so can't be led yet.
+type Grip =
+  | idle
+  | turning
+  | calling
+  | touching(square: Square, offset: Point)
+  | leading(offset: Point)
 
 var grip = Grip.idle
 var pointers = gestures.Pointers.new()
@@ -22,8 +28,24 @@ pub fn press(event: PointerEvent) {
   let_go()
   @grip = :turning
   if @pointers.count() > 1 or event.button != 0 or not motion.is_wrapped { return }
-  (square, offset) = grabbed(event) else return
+  if snail_under(event) is some(snail) { return pick_up(snail, event) }
+  square = square_under(event) else return
   play.choose(play.board.trail_at(square) else return)
+  touch(square, vec2(0.0, 0.0))
+}
+
+// A snail's shell stands over the squares behind it, so a press on one counts as a press on the
+// snail's own square.
+fn pick_up(snail: Int, event: PointerEvent) {
+  play.choose(snail)
+  if is_in_sight(play.head, lens(event)) {
+    touch(play.head, lens(event).project(Pose.of(play.head).center) - vec2(event.x, event.y))
+  } else {
+    @grip = :calling
+  }
+}
+
+fn touch(square: Square, offset: Point) {
   @grip = :touching(square, offset)
   if square == play.head { peek() }
 }
@@ -32,7 +54,7 @@ pub fn move(event: PointerEvent) {
   step = @pointers.move(event) else return
   match @grip {
     :idle => {}
-    :turning => {
+    :turning | :calling => {
       motion.drag(vec2(step.dx, step.dy), lens(event))
       motion.zoom_by(step.scale)
     }
@@ -74,6 +96,7 @@ fn tap(event: PointerEvent) {
       if play.board.parcel.stamp_at(square) is some(owner) { play.choose(owner) }
       play.lead_to(square)
     }
+    :calling => return motion.show_snail()
     :idle | :leading(_) => return
   }
 
@@ -100,21 +123,21 @@ action peek() {
   motion.tilt_to_snail()
 }
 
-// A snail's shell stands over the squares behind it, so a press on one counts as a press on the
-// snail's own square.
-fn grabbed(event: PointerEvent) -> (Square, Point)? {
+// A press that just misses a shell counts too, if that snail's square can be seen.
+fn snail_under(event: PointerEvent) -> Int? {
   (view, pointer) = (lens(event), vec2(event.x, event.y))
-  for snail in 0..play.board.trails.size {
-    head = play.board.head(snail)
-    offset = view.project(Pose.of(head).center) - pointer
-    shell = view.project(Pose.of(head).at(vec2(0.0, 0.0), height: 0.3))
-    if (shell - pointer).length() < 0.36 * view.scale
-        and square_under(event, offset: offset) == head {
-      return (head, offset)
-    }
-  }
+  if motion.snail_at(pointer, view.size) is some(snail) { return snail }
+  misses = play.board.snails().map(snail => {
+    shell = Pose.of(play.board.head(snail)).at(vec2(0.0, 0.0), height: 0.3)
+    (view.project(shell) - pointer).length() / view.scale
+  })
 
-  (try square_under(event), vec2(0.0, 0.0))
+  near = play.board.snails().filter(snail => misses[snail] < 0.36)
+  near.filter(snail => is_in_sight(play.board.head(snail), view)).min_by(snail => misses[snail])
+}
+
+fn is_in_sight(square: Square, view: Lens) -> Bool {
+  view.pick(motion.scene.squares(), view.project(Pose.of(square).center)) == square
 }
 
 fn square_under(event: PointerEvent, offset: Point = vec2(0.0, 0.0)) -> Square? {

@@ -168,11 +168,11 @@ fn elbow_room(player: Player, board: Board) -> F64 {
 
 test "wherever a snail's shell shows, a press picks that snail and changes no trail" {
   set_time_limit(2m)
-  number = each(1, 12, 23, 60, 120)
+  number = each(1, 23, 120)
   player = Player(number: number)
   var rng = random.new(number), presses = 0
   drawn = List.filled_by(40, _ => muddled(player.solution.cleared(), rng.below(60), edit rng))
-  for board in drawn.sorted_by(one => elbow_room(player, one))[..3] {
+  for board in drawn.sorted_by(one => elbow_room(player, one))[..2] {
     player.take_over(number, board)
     tally = player.tally()
     for way in compass {

@@ -38,7 +38,16 @@ pub fn bring_in_parcel() {
 }
 
 pub fn paint(pen: Pen, size: Point, seconds: F64) {
-  picture = Picture {
+  with_picture(size, seconds, picture => picture.paint(pen))
+}
+
+pub fn snail_at(point: Point, size: Point) -> Int? {
+  with_picture(size, 0.0, picture => picture.snail_at(point))
+}
+
+// A picture borrows from the vars here, so it can't be returned.
+fn with_picture<R: Owned>(size: Point, seconds: F64, use: fn(Picture) -> R) -> R {
+  use(Picture {
     scene: @scene,
     addressee: village.addressee(play.number),
     lens: Lens(@rig.camera, size),
@@ -48,9 +57,7 @@ pub fn paint(pen: Pen, size: Point, seconds: F64) {
     is_flat: @unwrapping?.is_flat() else false,
     guide: @guide,
     seconds,
-  }
-
-  picture.paint(pen)
+  })
 }
 
 // While a snail is held, the parcel turns about it.

@@ -2,7 +2,7 @@
 import browser
 import vectors { vec2, vec3 }
 import ../scene/camera { Lens }
-import ../scene/pose { Pose, compass }
+import ../scene/pose { Point, Pose, compass }
 import ../scene/scene { Scene }
 import ../village { Villager, character }
 import ./guide { Guide }
@@ -33,7 +33,7 @@ type Part = square(patch: Int) | arch(patch: Int, border: Int) | crawler(snail: 
 pub fn Picture.paint(self, pen: Pen) {
   @paint_shadow(pen)
   smears = @smears()
-  for (_, part) in @parts().sorted_by(((nearness, _)) => nearness) {
+  for part in @parts() {
     match part {
       :square(patch) => @paint_square(pen, patch, smears.get(patch))
       :arch(patch, border) => twine.paint_slack(pen, @lens, @poses[patch], border)
@@ -43,6 +43,19 @@ pub fn Picture.paint(self, pen: Pen) {
 
   if @guide is some(guide) { guide.mark_hidden_stamp(pen, @lens, @scene.squares()) }
   if @is_flat { @paint_flourishes(pen) }
+}
+
+// The snail whose shell is painted at the point, with no paper or other shell over it.
+pub fn Picture.snail_at(self, point: Point) -> Int? {
+  for part in @parts().reversed() {
+    match part {
+      :square(patch) => if @lens.covers(@poses[patch], point) { return none }
+      :arch(..) => {}
+      :crawler(snail) => if @figure(snail).has_shell_at(point) { return snail }
+    }
+  }
+
+  none
 }
 
 fn Picture.paint_flourishes(self, pen: Pen) {
@@ -56,8 +69,9 @@ fn Picture.paint_flourishes(self, pen: Pen) {
 fn Picture.is_tied(self) -> Bool { @tears.is_empty() }
 fn Picture.faces_viewer(self, pose: Pose) -> Bool { @lens.nearness(pose.normal()) > 0.0 }
 
-// What stands on a square is as near as the empty cube that it's in. An arch is in two of those.
-fn Picture.parts(self) -> List<(F64, Part)> {
+// The farthest comes first. What stands on a square is as near as the empty cube that it's in, and
+// an arch is in two of those.
+fn Picture.parts(self) -> List<Part> {
   var parts = List<(F64, Part)>()
   for patch, pose in @poses {
     if @faces_viewer(pose) or not @is_tied() {
@@ -76,7 +90,7 @@ fn Picture.parts(self) -> List<(F64, Part)> {
     parts.push((max(@nearness_above(ends[0]), @nearness_above(ends[1])), :crawler(snail)))
   }
 
-  parts
+  parts.sorted_by(((nearness, _)) => nearness).map(((_, part)) => part)
 }
 
 fn Picture.nearness_above(self, patch: Int) -> F64 {

@@ -43,6 +43,10 @@ pub fn Figure.paint(self, pen: Pen) {
   pen.restore()
 }
 
+pub fn Figure.has_shell_at(self, point: Point) -> Bool {
+  (point - @project(shell_center)).length() <= shell_radius * @lens.scale
+}
+
 fn Figure.place(self, part: Vector) -> Vector {
   @pose.at(@spot + @forward * part.x + @forward.perpendicular() * part.y, height: part.z)
 }

@@ -63,7 +63,7 @@ pub fn Lens.pick(self, squares: [Square], point: Point) -> Square? {
   under.max_by(square => @nearness(Pose.of(square).center))
 }
 
-fn Lens.covers(self, pose: Pose, point: Point) -> Bool {
+pub fn Lens.covers(self, pose: Pose, point: Point) -> Bool {
   (center, right, down) = @axes(pose)
   area = right.cross(down)
   offset = point - center
