@@ -108,3 +108,33 @@ test "trails that were saved long ago still cover a late parcel" {
   player.tab.click("Postbag")
   expect player.tab.texts(css(".ticket small"))[10..] == ["First class", "8 snails"]
 }
+
+test "Start over can still be undone after the open parcel is picked from the postbag" {
+  player = Player()
+  player.drag(poppy_way)
+  player.tab.click("Start over")
+  player.tab.click("Postbag")
+  player.tab.click(css(".ticket", showing: "Mrs. Thimble"))
+  player.tab.press("ctrl+z")
+  expect player.tally() == ["1 of 3", "47"]
+}
+
+test "a drag goes on while another tab saves another parcel" {
+  set_time_limit(2m)
+  (one, other) = (Player(), Player(number: 2))
+  one.hold(poppy_way[..3])
+  other.tab.press("h")
+  expect one.tally() == ["0 of 3", "51"]
+}
+
+// A tab that's frozen doesn't hear of a save.
+test "a tab that missed a save of its parcel shows those trails, and doesn't save over them" {
+  player = Player()
+  for _ in 0..2 { player.tab.press("h") }
+  saved = player.tab.stored(:local, "progress")
+  player.tab.press("ctrl+z")
+  player.tab.store(:local, "progress", saved, is_heard: false)
+  player.tab.click(each("Start over", "Undo"))
+  expect player.tally() == ["2 of 3", "9"]
+  expect player.tab.stored(:local, "progress") == saved
+}
