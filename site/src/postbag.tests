@@ -1,5 +1,8 @@
+import json
 import test_tabs { css, open_tab }
+import ./making/recipes
 import ./player { Player, poppy_way }
+import ./progress { Progress }
 
 with test_tabs
 
@@ -137,4 +140,54 @@ test "a tab that missed a save of its parcel shows those trails, and doesn't sav
   player.tab.click(each("Start over", "Undo"))
   expect player.tally() == ["2 of 3", "9"]
   expect player.tab.stored(:local, "progress") == saved
+}
+
+// None of these touches the first parcel's trails.
+type Interruption = same_parcel_picked | help_read | other_parcel_saved | other_save_missed
+
+// It's all done by the keys, since the pointer may be down.
+fn interrupt(player: Player, interruption: Interruption) {
+  tab = player.tab
+  match interruption {
+    :same_parcel_picked => {
+      tab.press_in("Postbag", "enter")
+      tab.press_in(css(".ticket", showing: "Mrs. Thimble"), "enter")
+    }
+    :help_read => {
+      tab.press_in("How to play", "enter")
+      tab.press("escape")
+    }
+    :other_parcel_saved | :other_save_missed => {
+      var progress = saved_progress(player)
+      progress.record(progress.current + 1, player.solution)
+      progress.turn_to(recipes.ParcelNumber(progress.current + 1))
+      is_heard = interruption == :other_parcel_saved
+      tab.store(:local, "progress", json.encode(progress), is_heard: is_heard)
+    }
+  }
+}
+
+fn saved_progress(player: Player) -> Progress {
+  json.decode<Progress>(player.tab.stored(:local, "progress") else return Progress())
+}
+
+fn expect_shown_and_saved(player: Player, bare_count: Int) {
+  expect player.tally()[1] == "{bare_count}"
+  expect saved_progress(player).restore(1, player.solution).bare_count() == bare_count
+}
+
+test "whatever else happens, each move is shown, is saved and can be undone" {
+  set_time_limit(2m)
+  (player, interruption) = (Player(), each(Interruption.all))
+  player.hold(poppy_way[..3])
+  interrupt(player, interruption)
+  player.tab.pointer_up()
+  expect_shown_and_saved(player, 51)
+  for (button, bare_count) in [
+    ("Hint", 37), ("Start over", 53), ("Undo", 37), ("Undo", 51), ("Undo", 53),
+  ] {
+    interrupt(player, interruption)
+    player.tab.click(button)
+    expect_shown_and_saved(player, bare_count)
+  }
 }
