@@ -107,6 +107,8 @@ No test listens to the sound.
 - The wrapping is torn between the trails, so that each lies in one line. A trail that would overlap
   itself or the rest of the sheet is torn too, and a dotted arc joins its ends. Now and then the paper
   comes off in more than one piece.
+- Undo lasts until the page is reloaded, another parcel is opened, or another tab changes this one. In
+  that last case, the other tab's trails also replace a move that's under way.
 - A parcel comes from its number alone. A change to making/, or to the order of a shape's squares, may
   change the parcels, and a test then fails. Saved trails would stop at the first step that no longer
   fits.

@@ -42,10 +42,14 @@ pub live can_undo = @history.can_undo()
 pub live has_begun = @board.trails.any(trail => trail.size > 1)
 
 pub fn open(wanted: ParcelNumber) {
-  @number = wanted
-  @puzzle = Puzzle.numbered(wanted)
   @saved.change(it => it.turn_to(wanted))
-  load_trails()
+  if wanted != @number {
+    @number = wanted
+    @puzzle = Puzzle.numbered(wanted)
+    load_trails()
+  }
+
+  wrap_again()
   @chosen = first_to_lead(@board)
 }
 
@@ -65,9 +69,15 @@ fn load_trails() {
   wrap_again()
 }
 
+// A move isn't saved until it ends, so the save is compared with the board that it began on.
 fn follow_other_tab() {
-  if @progress.restore(@number, @puzzle.solution).trails != @board.trails { load_trails() }
+  last_saved = @before_move else @board
+  if @progress.restore(@number, @puzzle.solution).trails != last_saved.trails { load_trails() }
 }
+
+// A tab that was frozen may have missed a save. If that changed this parcel, the newer trails
+// replace the move that's under way, which was made on stale ones.
+fn catch_up() { @saved.read_again() }
 
 fn save_trails() {
   (played, trails) = (@number, @board)
@@ -100,6 +110,7 @@ fn begin_move() {
 }
 
 pub fn end_move() {
+  catch_up()
   before = @before_move.take() else return
   if before.trails == @board.trails { return }
   @history.record(before)
@@ -118,6 +129,7 @@ pub fn wrap_again() {
 }
 
 pub fn undo_move() {
+  catch_up()
   if not @history.undo(edit @board) { return }
   @remark = ""
   save_trails()

@@ -74,6 +74,8 @@ test "the game goes on if what's saved is damaged, or nothing can be saved" {
   player.tab.set_storage_full(true)
   player.tab.press("h")
   expect player.tally()[0] == "1 of 3"
+  for key in ["h", "ctrl+z", "h"] { player.tab.press(key) }
+  expect player.tally()[0] == "2 of 3"
 }
 
 // On the eighth parcel, the first three snails start out of sight.
