@@ -3,6 +3,7 @@ import vectors
 import ./player {
   Player, basil_way, bertie_stamp, bertie_way, blue, green, poppy_way, red, turquoise,
 }
+import ./rules/board { Board }
 import ./rules/samples { square }
 import ./unfolding/bridges { Bridge, bridges_of }
 
@@ -21,6 +22,11 @@ test "the solved wrapping unfolds, with each trail on its own squares" {
   expect leading.walk(edit board, 0, poppy_way[1..]) is none
   expect leading.walk(edit board, 1, bertie_way[1..] + underneath) is none
   expect leading.walk(edit board, 2, basil_way[1..]) is none
+  expect_unfolded(player, board)
+}
+
+// The sheet that shows is the one that's torn to suit this board of the first parcel.
+fn expect_unfolded(player: Player, board: Board) {
   var paper = Unwrapping(board, player.lens.camera, player.lens.size)
   paper.advance(7.0, true)
   (lens, flat, laid) = (Lens(paper.camera(), player.lens.size), paper.poses(), Scene.of(board))
@@ -33,6 +39,18 @@ test "the solved wrapping unfolds, with each trail on its own squares" {
       expect ends.any(point => player.sees_at(point, color))
     }
   }
+}
+
+test "a parcel that's solved anew while it's being wrapped up is torn to suit its new trails" {
+  set_time_limit(2m)
+  var player = Player()
+  player.solve_first_parcel()
+  wait(6s)
+  player.tab.click("Wrap it up")
+  wait(600ms)
+  for _ in 0..3 { player.tab.press("h") }
+  wait(7s)
+  expect_unfolded(player, player.solution)
 }
 
 test "an unwrapped parcel can't be changed until it's wrapped up again" {
