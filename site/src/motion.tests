@@ -1,10 +1,11 @@
+import random
 import test_tabs { css, wait }
 import vectors
 import ./player {
   Player, basil_way, bertie_stamp, bertie_way, blue, green, poppy_way, red, turquoise,
 }
 import ./rules/board { Board }
-import ./rules/samples { square }
+import ./rules/samples { rerouted, square }
 import ./unfolding/bridges { Bridge, bridges_of }
 
 with test_tabs
@@ -51,6 +52,23 @@ test "a parcel that's solved anew while it's being wrapped up is torn to suit it
   for _ in 0..3 { player.tab.press("h") }
   wait(7s)
   expect_unfolded(player, player.solution)
+}
+
+test "however far the paper had opened and closed, it ends up torn for the trails that it has" {
+  set_time_limit(2m)
+  (opening, closing) = each((200ms, 0s), (2s, 200ms), (6s, 0s), (6s, 1s), (6s, 2s))
+  player = Player()
+  var rng = random.new(opening.ms() + closing.ms())
+  boards = List.filled_by(2, _ => rerouted(player.solution, edit rng))
+  expect boards[0] != boards[1]
+  player.take_over(1, boards[0])
+  player.tab.click("Unwrap")
+  wait(opening)
+  player.store(1, boards[1])
+  wait(closing)
+  player.tab.press_in("Unwrap", "enter")
+  wait(7s)
+  expect_unfolded(player, boards[1])
 }
 
 test "an unwrapped parcel can't be changed until it's wrapped up again" {

@@ -30,11 +30,16 @@ pub fn Player.new(number: ParcelNumber = 1) -> Player {
   }
 }
 
-// Puts these trails on the parcel, as another tab would, and waits for the snails to crawl them.
-pub fn Player.take_over(self, number: ParcelNumber, board: Board) {
+// Puts these trails on the parcel, as another tab would.
+pub fn Player.store(self, number: ParcelNumber, board: Board) {
   var progress = Progress()
   progress.record(number, board)
   @tab.store(:local, "progress", json.encode(progress))
+}
+
+// This also waits for the snails to crawl them.
+pub fn Player.take_over(self, number: ParcelNumber, board: Board) {
+  @store(number, board)
   wait(2s)
 }
 
