@@ -74,15 +74,14 @@ pub fn advance(seconds: F64, size: Point, is_snail_held: Bool) {
 
 fn move_paper(seconds: F64, size: Point) {
   if @is_wrapped { return }
-  if play.is_unwrapped and @unwrapping?.is_flat() == true { return }
+
+  // Paper that was torn for other trails has to close before it can be torn again.
+  is_opening = play.is_unwrapped and @unwrapping?.suits(play.board) != false
+  if is_opening and @unwrapping?.is_flat() == true { return }
   var paper = @unwrapping.take() else Unwrapping(play.board, whole_parcel(), size)
-  paper.advance(seconds, play.is_unwrapped)
+  paper.advance(seconds, is_opening)
   @rig.aim(paper.camera())
-  if paper.is_closed() and not play.is_unwrapped {
-    @rig.aim(whole_parcel())
-  } else {
-    @unwrapping = paper
-  }
+  if paper.is_closed() and not is_opening { @rig.aim(whole_parcel()) } else { @unwrapping = paper }
 }
 
 fn whole_parcel() -> Camera { Camera.around(@wrapped_poses, @rig.goal.rotation) }

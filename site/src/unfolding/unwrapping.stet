@@ -1,6 +1,7 @@
 // The show at the end of a parcel: the paper opens out, and the camera comes round to face it.
 import math { tau }
 import ../rules/board { Board }
+import ../rules/grid { Square }
 import ../scene/camera { Camera, Lens }
 import ../scene/pose { Point, Pose, Rotation, about, direction }
 import ./hinges { ease, unfold }
@@ -15,15 +16,26 @@ const pause = 0.12
 // The sheet leans back a little, so that the snails on it still look solid.
 const lean = -0.35
 
-pub type Unwrapping { net: Net, wrapped: List<Pose>, start: Camera, end: Rotation, progress: F64 }
+// The net is torn to suit `trails`.
+pub type Unwrapping {
+  trails: List<List<Square>>,
+  net: Net,
+  wrapped: List<Pose>,
+  start: Camera,
+  end: Rotation,
+  progress: F64,
+}
 
 pub fn Unwrapping.new(board: Board, start: Camera, canvas_size: Point) -> Unwrapping {
   squares = board.parcel.shape.squares()
   (net, wrapped) = (Net.of(board), squares.map(Pose.of))
   flat = unfold(net, wrapped, 1.0)
   label = flat[squares.find_where(square => board.parcel.address.has(square)) else 0]
-  Unwrapping { net, wrapped, start, end: best_view(flat, label, canvas_size), progress: -pause }
+  end = best_view(flat, label, canvas_size)
+  Unwrapping { trails: board.trails, net, wrapped, start, end, progress: -pause }
 }
+
+pub fn Unwrapping.suits(self, board: Board) -> Bool { @trails == board.trails }
 
 // Turns the sheet to fill the canvas, but gives up some size to have the address the right way up.
 fn best_view(flat: [Pose], label: Pose, canvas_size: Point) -> Rotation {
