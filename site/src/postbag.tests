@@ -78,6 +78,23 @@ test "the game goes on if what's saved is damaged, or nothing can be saved" {
   expect player.tally()[0] == "2 of 3"
 }
 
+test "one unreadable value in a save doesn't cost the other parcels' progress" {
+  set_time_limit(2m)
+  player = Player()
+  damaged = """
+    \{"current":121,"entries":[
+    [1,\{"mark":"first_class","trails":[[3,3],[],[]]}],
+    [2,\{"mark":"delivered","trails":[[4]]}]]}
+    """
+  player.tab.store(:local, "progress", damaged)
+  player.tab.reload()
+  expect player.tally() == ["0 of 3", "51"]
+  player.tab.press("h")
+  player.tab.reload()
+  player.tab.click("Postbag")
+  expect player.tab.texts(css(".ticket small"))[..3] == ["First class", "Delivered", "4 snails"]
+}
+
 // On the eighth parcel, the first three snails start out of sight.
 test "a parcel opens with a snail chosen that can be seen" {
   expect Player(number: 8).remark().starts_with("Drag Viola")
