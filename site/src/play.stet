@@ -14,7 +14,13 @@ import ./sound
 import ./village { character }
 import ./words
 
-live saved = storage.slot("progress", Progress(), on.outside_change: follow_other_tab())
+live saved = storage.slot(
+  "progress",
+  Progress(),
+  from_text: Progress.from_json,
+  on.outside_change: follow_other_tab(),
+)
+
 pub live progress = @saved.value
 
 pub var number: ParcelNumber = @progress.current

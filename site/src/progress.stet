@@ -25,8 +25,10 @@ pub type Progress { pub readonly current: ParcelNumber = 1, entries: Map<Int, En
 
 pub Progress is Json
 
+pub fn Progress.from_json(text: Str) -> Progress? { json.try_decode<Progress>(text) }
+
 pub proof fn reads_back_from_json(progress: Progress) {
-  claim json.try_decode<Progress>(json.encode(progress)) == progress
+  claim Progress.from_json(json.encode(progress)) == progress
 }
 
 pub fn Progress.new() -> Progress { Progress {} }

@@ -50,3 +50,37 @@ test "several parcels each keep their own latest trails, from one visit to the n
     for number, board in boards { expect progress.restore(number, solutions[number]) == board }
   }
 }
+
+test "whichever value of a save is spoiled, all the others are kept" {
+  var progress = Progress()
+  for number in [1, 3] {
+    progress.record(number, Puzzle.numbered(ParcelNumber(number)).solution)
+  }
+
+  progress.turn_to(3)
+  (text, junk) = (json.encode(progress), each("-1", "121", "1.5", "null", `"express"`, "[[]]"))
+  for at in 0..text.size {
+    is_mark = text[at..].starts_with(`"first_class"`)
+    if not (is_mark or text[at].is_digit()) { continue }
+    after = text[at + if is_mark { 13 } else { 1 }..]
+    found = Progress.from_json("{text[..at]}{junk}{after}") else Progress()
+
+    // An entry is lost whole only if it's the parcel's number that's spoiled.
+    is_number = after.starts_with(`,{`)
+    expect lost_values(progress, found) <= if is_number { 1 + 4 } else { 1 }
+    expect [1, 3].any(number => found.entries.get(number) == progress.entries.get(number))
+  }
+}
+
+// This counts the current parcel, each postmark and each trail.
+fn lost_values(was: Progress, now: Progress) -> Int {
+  var lost = if now.current == was.current { 0 } else { 1 }
+  for number, entry in was.entries {
+    if now.mark(number) != entry.mark { lost += 1 }
+    for snail, trail in entry.trails {
+      if now.entries.get(number)?.trails.get(snail) != trail { lost += 1 }
+    }
+  }
+
+  lost
+}
