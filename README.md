@@ -109,6 +109,8 @@ No test listens to the sound.
   comes off in more than one piece.
 - Undo lasts until the page is reloaded, another parcel is opened, or another tab changes this one. In
   that last case, the other tab's trails also replace a move that's under way.
+- A value in a save that can't be read, as another version might write, costs just the postmark or the
+  trail that it's in. The page doesn't mention it, and keeps the old text under "progress.replaced".
 - A parcel comes from its number alone. A change to making/, or to the order of a shape's squares, may
   change the parcels, and a test then fails. Saved trails would stop at the first step that no longer
   fits.

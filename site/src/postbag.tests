@@ -90,6 +90,7 @@ test "one unreadable value in a save doesn't cost the other parcels' progress" {
   player.tab.reload()
   expect player.tally() == ["0 of 3", "51"]
   player.tab.press("h")
+  expect player.tab.stored(:local, "progress.replaced") == damaged
   player.tab.reload()
   player.tab.click("Postbag")
   expect player.tab.texts(css(".ticket small"))[..3] == ["First class", "Delivered", "4 snails"]

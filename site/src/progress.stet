@@ -25,7 +25,26 @@ pub type Progress { pub readonly current: ParcelNumber = 1, entries: Map<Int, En
 
 pub Progress is Json
 
-pub fn Progress.from_json(text: Str) -> Progress? { json.try_decode<Progress>(text) }
+pub fn Progress.from_json(text: Str) -> Progress? {
+  json.try_decode<Progress>(text) else return salvage(text)
+}
+
+// Another version of the page may have saved a value that this one can't read. That costs just the
+// postmark or the trail that it's in.
+fn salvage(text: Str) -> Progress? {
+  saved = json.parse(text) catch _ { return none }
+  var entries = Map<Int, Entry>()
+  for pair in try saved.at("entries").as_list() {
+    (number, entry) = (pair.item(0).as_int() else continue, pair.item(1))
+    trails = entry.at("trails").as_list() else json.no_items
+    entries[number] = Entry {
+      mark: entry.at("mark").decode<Mark>() catch _ { Mark.waiting },
+      trails: trails.map(trail => trail.decode<List<Border>>() catch _ { [] }),
+    }
+  }
+
+  Progress { current: saved.at("current").decode<ParcelNumber>() catch _ { 1 }, entries }
+}
 
 pub proof fn reads_back_from_json(progress: Progress) {
   claim Progress.from_json(json.encode(progress)) == progress
