@@ -211,3 +211,12 @@ test "whatever else happens, each move is shown, is saved and can be undone" {
     expect_shown_and_saved(player, bare_count)
   }
 }
+
+test "Enter leafs through the rounds, past the one with the open parcel" {
+  tab = Player(number: 14).tab
+  tab.click("Postbag")
+  tab.press_in("Later round", "enter")
+  tab.press_in("Earlier round", "enter")
+  tab.press("enter")
+  expect tab.texts(css("dialog h2")) == ["Round 1 of 10"]
+}
