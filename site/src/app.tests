@@ -1,5 +1,5 @@
 import math { pi }
-import test_tabs { css, open_tab, wait }
+import test_tabs { BrowserTab, css, open_tab, wait }
 import vectors { vec2 }
 import ./player { Player, bertie_stamp, blue, poppy_way }
 import ./scene/pose { about, direction }
@@ -126,4 +126,25 @@ test "an arrow doesn't take a snail across taut string to its own trail" {
   player.tab.press("down")
   expect roster(player)[0] == "3 steps"
   expect player.remark() == "Poppy can't get under taut string. Look for a slack loop."
+}
+
+test "a button keeps the focus, however often it's pressed, until it's disabled or gone" {
+  set_time_limit(2m)
+  tab = Player(number: 14).tab
+  for button in ["Sound", "Turn left", "Turn over", "Turn right", "Hint", "Undo"] {
+    expect_focus_kept(tab, button, if button == "Undo" { 2 } else { 3 })
+  }
+
+  tab.press_in("Postbag", "enter")
+  expect tab.is_focused(css(".ticket[aria-current=true]"))
+  expect_focus_kept(tab, "Later round", 7)
+  expect_focus_kept(tab, "Earlier round", 7)
+}
+
+fn expect_focus_kept(tab: BrowserTab, button: Str, presses: Int) {
+  tab.focus(button)
+  for _ in 0..presses {
+    tab.press("enter")
+    expect tab.is_focused(button)
+  }
 }
