@@ -11,6 +11,14 @@ const round_count = last_parcel / round_size
 pub view Postbag(on.close) {
   var round = play.number.ceil_div(round_size)
 
+  // The open parcel has the focus at first, but mustn't take it back from the arrows.
+  var has_turned = false
+
+  fn turn(rounds: Int) {
+    @round += rounds
+    @has_turned = true
+  }
+
   <Dialog class="postbag" aria-label="The postbag" on.close={on.close()}>
     <header>
       <h2>"Round {@round} of {round_count}"</h2>
@@ -18,7 +26,7 @@ pub view Postbag(on.close) {
         class="ghost icon"
         aria-label="Earlier round"
         disabled={@round == 1}
-        on.click={@round -= 1}
+        on.click={turn(-1)}
       >
         <Icon name={icons.chevron_left}/>
       </button>
@@ -26,7 +34,7 @@ pub view Postbag(on.close) {
         class="ghost icon"
         aria-label="Later round"
         disabled={@round == round_count}
-        on.click={@round += 1}
+        on.click={turn(1)}
       >
         <Icon name={icons.chevron_right}/>
       </button>
@@ -36,20 +44,26 @@ pub view Postbag(on.close) {
     </header>
     <ol>
       for number in (@round - 1) * round_size + 1..=@round * round_size {
-        <li><Ticket number={ParcelNumber(number)} on.pick={on.close()}/></li>
+        <li>
+          <Ticket
+            number={ParcelNumber(number)}
+            may_take_focus={not @has_turned}
+            on.pick={on.close()}
+          />
+        </li>
       }
     </ol>
   </Dialog>
 }
 
-view Ticket(number: ParcelNumber, on.pick) {
+view Ticket(number: ParcelNumber, may_take_focus: Bool, on.pick) {
   live villager = village.addressee(number)
   live mark = play.progress.mark(number)
 
   <button
     class="plain ticket"
     aria-current={number == play.number}
-    autofocus={number == play.number}
+    autofocus={may_take_focus and number == play.number}
     on.click={
       commands.open(number)
       on.pick()
