@@ -2,6 +2,7 @@ import math { pi }
 import test_tabs { BrowserTab, css, open_tab, wait }
 import vectors { vec2 }
 import ./player { Player, bertie_stamp, blue, poppy_way }
+import ./rules/samples { square }
 import ./scene/pose { about, direction }
 
 with test_tabs
@@ -146,5 +147,15 @@ fn expect_focus_kept(tab: BrowserTab, button: Str, presses: Int) {
   for _ in 0..presses {
     tab.press("enter")
     expect tab.is_focused(button)
+  }
+}
+
+test "the keys zoom in and out" {
+  player = Player()
+  beside = player.point_of(square(2, 1, 0, :right)) + vec2(player.lens.scale / 2.0, 0.0)
+  for (key, is_covered) in [("+", true), ("-", false)] {
+    player.tab.press(key)
+    wait(1s)
+    expect (player.tab.color_at(css("canvas"), beside.x, beside.y).a == 255) == is_covered
   }
 }
