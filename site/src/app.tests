@@ -159,3 +159,40 @@ test "the keys zoom in and out" {
     expect (player.tab.color_at(css("canvas"), beside.x, beside.y).a == 255) == is_covered
   }
 }
+
+// Which of a grid of points on the canvas have paper on them.
+fn outline(player: Player) -> List<Bool> {
+  wait(400ms)
+  List.filled_by(40, i => {
+    point = player.lens.size * vec2(F64(i % 8) + 0.5, F64(i / 8) + 0.5) / vec2(8.0, 5.0)
+    player.tab.color_at(css("canvas"), point.x, point.y).a == 255
+  })
+}
+
+test "wrapped or not, the keys can zoom and move the view, as the pointer can" {
+  set_time_limit(2m)
+  (player, is_unwrapped) = (Player(), each(false, true))
+  player.tab.set_reduced_motion(true)
+  if is_unwrapped {
+    for _ in 0..3 { player.tab.press("h") }
+  }
+
+  (far, tally) = (outline(player), player.tally())
+  player.tab.scroll_by(css("canvas"), 0.0, -5000.0)
+  near = outline(player)
+  expect near != far
+  for (key, wanted) in [("-", far), ("+", near)] {
+    for _ in 0..5 { player.tab.press(key) }
+    expect outline(player) == wanted
+  }
+
+  pairs = if is_unwrapped { [("left", "right"), ("up", "down")] } else { [("a", "d"), ("s", "s")] }
+  for (there, back_again) in pairs {
+    player.tab.press(there)
+    expect outline(player) != near
+    player.tab.press(back_again)
+    expect outline(player) == near
+  }
+
+  expect player.tally() == tally
+}
