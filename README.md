@@ -7,7 +7,8 @@ joined up.
 - **Drag a snail** to lead it, or tap a square up to three steps away. Hold it at an edge, and the
   parcel turns to show the way on. Drag back, or tap a trail, to shorten it.
 - **Drag anywhere else** to turn the parcel, and pinch or scroll to zoom.
-- **With the keys,** the arrows crawl and N picks the next snail. "How to play" lists the rest.
+- **With the keys,** the arrows crawl, N picks the next snail, and + and - zoom. "How to play" lists
+  the rest.
 - **A hint** lays one snail's whole trail, and takes back any that's in its way. It costs nothing.
 
 There are 120 parcels, with three to eight snails. One is *delivered* when every snail is home, and

@@ -153,7 +153,7 @@ fn expect_focus_kept(tab: BrowserTab, button: Str, presses: Int) {
 test "the keys zoom in and out" {
   player = Player()
   beside = player.point_of(square(2, 1, 0, :right)) + vec2(player.lens.scale / 2.0, 0.0)
-  for (key, is_covered) in [("+", true), ("-", false)] {
+  for (key, is_covered) in [("+", true), ("-", false), ("=", true)] {
     player.tab.press(key)
     wait(1s)
     expect (player.tab.color_at(css("canvas"), beside.x, beside.y).a == 255) == is_covered
@@ -178,7 +178,7 @@ test "wrapped or not, the keys can zoom and move the view, as the pointer can" {
   }
 
   (far, tally) = (outline(player), player.tally())
-  player.tab.scroll_by(css("canvas"), 0.0, -5000.0)
+  for _ in 0..5 { player.tab.scroll_by(css("canvas"), 0.0, -5000.0) }
   near = outline(player)
   expect near != far
   for (key, wanted) in [("-", far), ("+", near)] {

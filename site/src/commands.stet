@@ -13,13 +13,15 @@ pub type Deed =
   | spin_left
   | spin_right
   | flip
+  | zoom_in
+  | zoom_out
   | undo
   | hint
   | start_over
   | unwrap
   | wrap_again
 
-pub const all: List<Command<Deed>> = [
+pub const listed: List<Command<Deed>> = [
   Command { id: :crawl(:up), label: "Crawl up", keys: "up" },
   Command { id: :crawl(:down), label: "Crawl down", keys: "down" },
   Command { id: :crawl(:left), label: "Crawl left", keys: "left" },
@@ -28,21 +30,33 @@ pub const all: List<Command<Deed>> = [
   Command { id: :spin_left, label: "Turn left", keys: "a" },
   Command { id: :flip, label: "Turn over", keys: "s" },
   Command { id: :spin_right, label: "Turn right", keys: "d" },
+  Command { id: :zoom_in, label: "Zoom in", keys: "plus" },
+  Command { id: :zoom_out, label: "Zoom out", keys: "-" },
   Command { id: :undo, label: "Undo", keys: "mod+z" },
   Command { id: :hint, label: "Hint", keys: "h" },
 ]
 
+// On many keyboards, the key for + gives = unless Shift is held.
+pub const all: List<Command<Deed>> = listed + [
+  Command { id: :zoom_in, label: "Zoom in", keys: "shift+plus" },
+  Command { id: :zoom_in, label: "Zoom in", keys: "=" },
+]
+
+const zoom_step = 1.4
+
 pub fn run(deed: Deed) {
   // A key can come in the middle of a drag.
   hand.let_go()
-  if play.is_unwrapped and deed != :wrap_again { return }
+  if play.is_unwrapped and deed is not :wrap_again | :zoom_in | :zoom_out | :crawl(_) { return }
   match deed {
     :call(snail) => call(snail)
     :call_next => call((play.chosen + 1) % play.board.trails.size)
-    :crawl(arrow) => crawl(arrow)
+    :crawl(arrow) => if play.is_unwrapped { motion.look(arrow) } else { crawl(arrow) }
     :spin_left => motion.spin(-1.0)
     :spin_right => motion.spin(1.0)
     :flip => motion.flip()
+    :zoom_in => motion.zoom_by(zoom_step)
+    :zoom_out => motion.zoom_by(1.0 / zoom_step)
     :undo => play.undo_move()
     :hint => {
       play.take_hint()

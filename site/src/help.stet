@@ -33,7 +33,8 @@ pub view Help(on.close) {
       </section>
       <section class="wide-only">
         <h3>"With the keys"</h3>
-        <shortcuts.Sheet commands={commands.all}/>
+        <shortcuts.Sheet commands={commands.listed}/>
+        <p>"The arrows also slide the unwrapped paper."</p>
       </section>
     </div>
   </Dialog>

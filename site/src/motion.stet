@@ -5,10 +5,10 @@ import ./painting/picture { Picture }
 import ./play
 import ./rules/leading
 import ./scene/camera { Camera, Lens }
-import ./scene/pose { Point, Pose, about, direction }
+import ./scene/pose { Point, Pose, about, compass, direction }
 import ./scene/rig { Rig }
 import ./scene/scene { Scene }
-import ./scene/sight
+import ./scene/sight { Arrow }
 import ./unfolding/unwrapping { Unwrapping }
 import ./village
 
@@ -94,6 +94,11 @@ pub fn drag(pixels: Point, lens: Lens) {
   } else {
     @rig.slide(pixels / lens.scale)
   }
+}
+
+// Looks two squares farther that way, once the sheet lies flat.
+pub fn look(arrow: Arrow) {
+  if @unwrapping?.is_flat() == true { @rig.slide(compass[Int(arrow)] * -2.0) }
 }
 
 pub fn zoom_by(factor: F64) { @rig.zoom_by(factor) }
