@@ -87,6 +87,7 @@ On all 120 parcels:
 - The unfolded paper has each square once, with none on top of another, and fits the canvas. An arc
   joins the two ends wherever a trail is torn, and nowhere else. That's tried with the generated
   trails, with rerouted ones where the test finds some, and with random unfinished ones.
+- A generated trail is torn just when it would overlap itself if it lay flat.
 - Every square can be turned into view and pointed at, from a random angle too.
 - The layout that's painted has taut string just where string stops a snail, and one arch wherever
   it can be passed.
@@ -106,8 +107,8 @@ No test listens to the sound.
 - A snail stops at another's trail, and doesn't rub it out, since that might undo work that's out of
   sight.
 - The wrapping is torn between the trails, so that each lies in one line. A trail that would overlap
-  itself or the rest of the sheet is torn too, and a dotted arc joins its ends. Now and then the paper
-  comes off in more than one piece.
+  itself is torn too, and a dotted arc joins its ends. Now and then the paper comes off in more than
+  one piece.
 - Undo lasts until the page is reloaded, another parcel is opened, or another tab changes this one. In
   that last case, the other tab's trails also replace a move that's under way.
 - A value in a save that can't be read, as another version might write, costs just the postmark or the
