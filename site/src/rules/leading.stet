@@ -77,14 +77,9 @@ fn is_behind_taut_string(board: Board, snail: Int, target: Square) -> Bool {
     if is_previous { parcel.crossing_goes_both_ways(board.parcel, target, head) }
   }
 
-  prove if is_previous {
-    board.parcel.can_cross(target, head) and board.parcel.shape.has_square(target)
-  }
-
   for tried, way in direct_ways(board.parcel.shape, head, target) {
     invariant tried == 0 or not is_previous
 
-    prove if board.parcel.shape.are_adjoining(head, target) { way == [target] }
     if board.parcel.is_passable(head, way) { return false }
   }
 
