@@ -21,13 +21,26 @@ The page is written in Stet, whose pages are experimental, and has been tried on
     stet test --thorough --scripts  # needs Chromium
     stet release                    # writes the site to site/dist
 
+## Questions for the owner
+
+- **Should a snail stop at its own trail?** If it runs into the side of it on open paper, by a drag or
+  an arrow, it goes back to that square, and the loop is rubbed out. Undo can't bring back what was
+  drawn in the same drag. It could stop there, as it does at another snail's trail.
+- **Is a torn trail acceptable in the ending?** On 55 parcels, a generated trail would overlap itself
+  if it lay flat, so it's torn and joined by a dotted arc. Avoiding that means making those parcels
+  anew, which would spoil the trails that are saved on them.
+- **Should Undo be kept, and have a Redo?** After Start over or a hint, the earlier trails are gone
+  once the page is reloaded or another parcel is opened. Postmarks stay. A drag is saved only when it
+  ends.
+
 ## The rules that it keeps
 
 ### Proved
 
 The proofs say nothing about a call that panics, as one would for coordinates too large for an Int.
 They stop at the page's handlers, so it's only tested that a drag, a key or a button makes the right
-call, and that each move is then saved.
+call, and that each move is then saved. They ask the same code as the game does whether an edge has
+taut string, and it's only tested that its answer is right.
 
 **The paper.**
 
@@ -51,7 +64,8 @@ call, and that each move is then saved.
 - Any other lead takes the trail back to the square that was asked for, or adds one to three steps
   that end on that square or on the snail's stamp.
 - A single step that the rules allow is always taken, and so is one step back along the trail.
-- A snail is never led to the next square across taut string, even if its own trail is there.
+- A snail is never led to the next square across taut string, even if its own trail is there. A press
+  on the trail itself isn't a lead, and takes the snail back to any square of it.
 - Which longer leads are taken, and the reason that's given for a refusal, are only tested.
 
 **Hints,** given the same parcel's solution.
@@ -62,7 +76,7 @@ call, and that each move is then saved.
 - Another trail is cut just before its first square that's in the way, and is otherwise left whole. So
   a trail that follows the solution is never cut.
 
-**Saving.** The browser's storage, and sharing it between tabs, are only tested.
+**Saving.** The browser's storage, sharing it between tabs, and reading a damaged save are only tested.
 
 - A board earns first class just when it's solved with no square bare, and delivered just when it's
   solved with some bare.
