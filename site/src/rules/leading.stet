@@ -143,6 +143,9 @@ fn direct_ways(shape: Shape, from: Square, to: Square) -> List<List<Square>> {
     arrived = ways.filter(way => (way.last() else from) == to)
     if not arrived.is_empty() { return arrived }
     ways = ways.flat_map(way => shape.neighbors(way.last() else from).map(next => way + [next]))
+
+    // The first step reaches every square that adjoins.
+    prove if steps == 0 and shape.are_adjoining(from, to) { shape.neighbors(from).has(to) }
   }
 
   []
