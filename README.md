@@ -9,7 +9,9 @@ joined up.
 - **Drag anywhere else** to turn the parcel, and pinch or scroll to zoom.
 - **With the keys,** the arrows crawl, N picks the next snail, and + and - zoom. "How to play" lists
   the rest.
-- **A hint** lays one snail's whole trail, and takes back any that's in its way. It costs nothing.
+- **A hint** lays one snail's whole trail, and takes back any that's in its way.
+- **A nudge** takes the same snail back to where it left the hint's trail, and then three squares
+  along it, or home if that's nearer. It cuts only the trails that are on those squares.
 
 There are 120 parcels, with three to eight snails. One is *delivered* when every snail is home, and
 *first class* if no square is left bare. Trails and postmarks are saved in the browser.
@@ -21,17 +23,25 @@ The page is written in Stet, whose pages are experimental, and has been tried on
     stet test --thorough --scripts  # needs Chromium
     stet release                    # writes the site to site/dist
 
-## Questions for the owner
+## Warnings and help
 
-- **Should a snail stop at its own trail?** If it runs into the side of it on open paper, by a drag or
-  an arrow, it goes back to that square, and the loop is rubbed out. Undo can't bring back what was
-  drawn in the same drag. It could stop there, as it does at another snail's trail.
-- **Is a torn trail acceptable in the ending?** On 55 parcels, a generated trail would overlap itself
-  if it lay flat, so it's torn and joined by a dotted arc. Avoiding that means making those parcels
-  anew, which would spoil the trails that are saved on them.
-- **Should Undo be kept, and have a Redo?** After Start over or a hint, the earlier trails are gone
-  once the page is reloaded or another parcel is opened. Postmarks stay. A drag is saved only when it
-  ends.
+A snail is *cut off* when it isn't home, and no run of allowed steps takes it to its stamp, with every
+trail as it lies. A warning never refuses a step, and having none doesn't promise that the parcel can
+be finished.
+
+- The list marks each snail that's cut off, after every step.
+- The line under the parcel speaks of the chosen snail if that's cut off, and otherwise of the first
+  that is. That replaces every remark, except why a snail that isn't home couldn't step.
+- It names a trail which would open a way if it alone were rubbed out. It prefers the chosen snail's,
+  then the cut-off snail's own, and then the first in the list.
+
+A parcel is *helped* once Hint or Nudge is used on it. Solving one that isn't earns its postmark
+*unaided*, and the postbag keeps the best of those beside the best of all.
+
+- Only Start over clears "Helped". Undo never does, and undoing Start over brings it back. It lasts
+  through a reload, a change of parcel and other tabs.
+- In a save from before help was recorded, no postmark is unaided, and a parcel with steps on it counts
+  as helped.
 
 ## The rules that it keeps
 
@@ -120,11 +130,13 @@ No test listens to the sound.
 - Covering the paper is a bonus, and isn't needed to solve a parcel.
 - A snail stops at another's trail, and doesn't rub it out, since that might undo work that's out of
   sight.
+- A snail that meets its own trail on open paper goes back to that square, and the loop is rubbed out.
 - The wrapping is torn between the trails, so that each lies in one line. A trail that would overlap
-  itself is torn too, and a dotted arc joins its ends. Now and then the paper comes off in more than
-  one piece.
-- Undo lasts until the page is reloaded, another parcel is opened, or another tab changes this one. In
-  that last case, the other tab's trails also replace a move that's under way.
+  itself is torn too, as one is on 55 parcels, and a dotted arc joins its ends. Now and then the paper
+  comes off in more than one piece.
+- Undo has no Redo. It lasts until the page is reloaded, another parcel is opened, or another tab
+  changes this one's trails. In that last case, the other tab's trails also replace a move that's under
+  way. A drag is saved only when it ends.
 - A value in a save that can't be read, as another version might write, costs just the postmark or the
   trail that it's in. The page doesn't mention it, and keeps the old text under "progress.replaced".
 - A parcel comes from its number alone. A change to making/, or to the order of a shape's squares, may
