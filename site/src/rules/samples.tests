@@ -89,3 +89,17 @@ fn blunder_home(edit board: Board, snail: Int, edit rng: Rng) {
     }
   }
 }
+
+// Squares as the tickets write them, such as "212 top, 212 front".
+pub fn squares(names: Str) -> List<Square> {
+  names.split_text(", ").list().map(name => {
+    [x, y, z] = [0, 1, 2].map(i => Int(name[i] - '0')) else panic("there are three")
+    square(x, y, z, Side.from_name(name[4..]) else panic("that isn't a side"))
+  })
+}
+
+// The snail goes on over these squares.
+pub fn walked(take board: Board, snail: Int, names: Str) -> Board {
+  expect leading.walk(edit board, snail, squares(names)) is none
+  board
+}
