@@ -132,7 +132,7 @@ canvas:active { cursor: grabbing }
 
 .teeth { fill: white; stroke: white; stroke-width: 4; stroke-dasharray: 3.4 2.267; stroke-dashoffset: 1.7 }
 
-.tick {
+.sign {
   position: absolute;
   left: 2.2rem;
   bottom: 0.1rem;
@@ -144,6 +144,21 @@ canvas:active { cursor: grabbing }
 
   svg { width: 0.8rem; height: 0.8rem; stroke-width: 4 }
 }
+
+/* This sign is a triangle, so it differs from the round one for home by more than its color. */
+.cut-off .sign {
+  place-content: end center;
+  width: 1.5rem;
+  height: 1.35rem;
+  padding: 0;
+  border-radius: 0;
+  clip-path: polygon(50% 0, 100% 100%, 0 100%);
+  background: var(--ink);
+  color: #ffd62e;
+  font: 800 0.95rem / 1 var(--font-sans);
+}
+
+.snail.cut-off small { color: var(--post-red); font-weight: 600 }
 
 .tally {
   display: grid;
@@ -218,7 +233,7 @@ dialog h2 { margin: 0 auto 0 0; font-size: 1.5rem }
   list-style: none;
 }
 
-.ticket {
+.signet {
   display: grid;
   grid-template-rows: auto auto 1.8rem;
   place-items: center;
@@ -263,7 +278,7 @@ dialog h2 { margin: 0 auto 0 0; font-size: 1.5rem }
   .snail { padding: 0.2rem }
   .snail > svg { width: 100%; height: auto }
   .snail :is(b, small) { display: none }
-  .tick { left: auto; right: 0 }
+  .sign { left: auto; right: 0 }
 
   .receipt { grid-column: 1 / -1; gap: 0.5rem 0.75rem; padding: 0.6rem 0.75rem }
   .receipt q { grid-area: 1 / 2; font-size: 1rem }

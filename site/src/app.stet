@@ -15,12 +15,17 @@ var keyboard = shortcuts.Listener()
 var shows_postbag = false
 var shows_help = false
 
+live warning = words.warning(play.board, play.cut_off_snails, play.chosen)
+
 live caption: Text = if play.is_unwrapped {
   words.verdict(play.bare_count)
-} else if play.remark.is_empty() {
-  words.advice(play.board, play.chosen)
 } else {
-  play.remark
+  match (play.remark, @warning) {
+    (some(:excuse(excuse)), _) => excuse
+    (_, some(text)) => text
+    (some(:news(news)), none) => news
+    (none, none) => words.advice(play.board, play.chosen)
+  }
 }
 
 view Page() {

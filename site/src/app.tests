@@ -16,17 +16,15 @@ test "a parcel in brown paper is in the middle of the canvas" {
   expect tab.color_at(css("canvas"), 5.0, 5.0).a == 0
 }
 
-fn roster(player: Player) -> List<Text> { player.tab.texts(css(".roster small")) }
-
 test "the docket counts the steps, the snails home and the bare squares" {
   player = Player()
 
   // The cartons have 42 and 24 squares. The joint hides 8, the address takes 2 and the snails 3.
   expect player.tally() == ["0 of 3", "53"]
   player.drag(poppy_way[..3])
-  expect roster(player) == ["2 steps", "waiting", "waiting"]
+  expect player.roster() == ["2 steps", "waiting", "waiting"]
   player.drag(poppy_way[2..])
-  expect roster(player) == ["home", "waiting", "waiting"]
+  expect player.roster() == ["home", "waiting", "waiting"]
   expect player.tally() == ["1 of 3", "47"]
 }
 
@@ -48,7 +46,7 @@ test "Undo in the middle of a drag ends that drag" {
   player.tab.press("ctrl+z")
   player.point_at(poppy_way[1])
   player.tab.pointer_up()
-  expect roster(player) == ["waiting", "waiting", "waiting"]
+  expect player.roster() == ["waiting", "waiting", "waiting"]
 }
 
 test "the keys choose a snail, and lead it round a corner and back" {
@@ -56,9 +54,9 @@ test "the keys choose a snail, and lead it round a corner and back" {
   player.tab.press_in("Basil, with the leaf: waiting", "enter")
   expect player.remark().starts_with("Drag Basil to the stamp with the leaf.")
   for key in ["left", "left"] { player.tab.press(key) }
-  expect roster(player) == ["waiting", "waiting", "home"]
+  expect player.roster() == ["waiting", "waiting", "home"]
   player.tab.press("right")
-  expect roster(player) == ["waiting", "waiting", "1 step"]
+  expect player.roster() == ["waiting", "waiting", "1 step"]
   player.tab.press("n")
   expect player.remark().starts_with("Drag Poppy to the stamp with the heart.")
 }
@@ -74,7 +72,7 @@ test "Turn over shows the stamp that's underneath" {
 test "each hint brings a snail home and can be undone, and all of them cover the paper" {
   player = Player()
   player.tab.click("Hint")
-  expect roster(player) == ["home", "waiting", "waiting"]
+  expect player.roster() == ["home", "waiting", "waiting"]
   player.tab.click("Undo")
   expect player.tally() == ["0 of 3", "53"]
   for _ in 0..3 { player.tab.click("Hint") }
@@ -121,11 +119,11 @@ test "the page stands up to random steps" {
 test "an arrow doesn't take a snail across taut string to its own trail" {
   player = Player(number: 3)
   for key in ["down", "left", "up"] { player.tab.press(key) }
-  expect roster(player)[0] == "3 steps"
+  expect player.roster()[0] == "3 steps"
 
   // The parcel has turned to show its back, which puts the string below her.
   player.tab.press("down")
-  expect roster(player)[0] == "3 steps"
+  expect player.roster()[0] == "3 steps"
   expect player.remark() == "Poppy can't get under taut string. Look for a slack loop."
 }
 

@@ -30,6 +30,15 @@ pub view Help(on.close) {
           <li>"Drag anywhere else to turn the parcel. Pinch or scroll to zoom."</li>
           <li>"To find a snail, pick its stamp from the list."</li>
         </ul>
+        <h3>"If you're stuck"</h3>
+        <ul>
+          <li>
+            <b>"Cut off."</b>
+            " A snail with no way left to its stamp gets a warning sign in the list, and the line "
+            "under the parcel says whose trail to move. Having no warning doesn't promise that the "
+            "parcel can be finished."
+          </li>
+        </ul>
       </section>
       <section class="wide-only">
         <h3>"With the keys"</h3>

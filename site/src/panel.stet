@@ -47,8 +47,11 @@ view SnailButton(snail: Int) {
   live who = character(snail)
   live steps = play.board.trails[snail].size - 1
   live is_home = play.board.is_home(snail)
+  live is_cut_off = play.cut_off_snails.has(snail)
   live progress = if @is_home {
     "home"
+  } else if @is_cut_off {
+    "cut off"
   } else if @steps == 0 {
     "waiting"
   } else {
@@ -57,6 +60,7 @@ view SnailButton(snail: Int) {
 
   <button
     class="plain snail"
+    class.cut-off={@is_cut_off}
     aria-label="{@who.title}, with the {@who.motif}: {@progress}"
     aria-pressed={play.chosen == snail}
     on.click={commands.run(:call(snail))}
@@ -74,6 +78,7 @@ view SnailButton(snail: Int) {
     </svg>
     <b>{@who.title}</b>
     <small>{@progress}</small>
-    if @is_home { <span class="tick"><Icon name={icons.check}/></span> }
+    if @is_home { <span class="sign"><Icon name={icons.check}/></span> }
+    if @is_cut_off { <span class="sign" aria-hidden="true">"!"</span> }
   </button>
 }

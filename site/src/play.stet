@@ -5,6 +5,7 @@ import ./making/puzzle { Puzzle }
 import ./making/recipes { ParcelNumber }
 import ./progress { Progress }
 import ./rules/board { Board }
+import ./rules/cut_off
 import ./rules/grid { Square }
 import ./rules/hint
 import ./rules/leading
@@ -12,7 +13,7 @@ import ./scene/camera { Camera }
 import ./scene/sight { is_in_view }
 import ./sound
 import ./village { character }
-import ./words
+import ./words { Remark }
 
 live saved = storage.slot(
   "progress",
@@ -30,8 +31,8 @@ pub var board = @progress.restore(@number, @puzzle.solution)
 // The snail that's being led.
 pub var chosen = first_to_lead(@board)
 
-// This is about the latest step, and is empty if there's nothing to say.
-pub var remark = ""
+// This is about the latest step, and is none if there's nothing to say.
+pub var remark: Remark? = none
 
 // A parcel is unwrapped by the move that solves it, and can't be played until it's wrapped again.
 pub var is_unwrapped = false
@@ -43,6 +44,7 @@ var history = undo.History<Board>.new(max_steps: 200)
 pub live head = @board.head(@chosen)
 pub live home_count = @board.home_count()
 pub live bare_count = @board.bare_count()
+pub live cut_off_snails = cut_off.cut_off_snails(@board)
 pub live can_hint = @board.trails != @puzzle.solution.trails
 pub live can_undo = @history.can_undo()
 pub live has_begun = @board.trails.any(trail => trail.size > 1)
@@ -92,7 +94,7 @@ fn save_trails() {
 
 pub fn choose(snail: Int) {
   @chosen = snail
-  @remark = ""
+  @remark = none
 }
 
 // This is part of a move, which goes on until `end_move`.
@@ -108,7 +110,7 @@ pub fn lead_to(square: Square) {
 // This is part of a move too. It reaches any square of the chosen snail's trail, however far.
 pub fn back_up_to(square: Square) {
   begin_move()
-  if leading.back_up(edit @board, @chosen, square) { @remark = "" }
+  if leading.back_up(edit @board, @chosen, square) { @remark = none }
 }
 
 fn begin_move() {
@@ -131,13 +133,13 @@ pub fn unwrap() {
 
 pub fn wrap_again() {
   @is_unwrapped = false
-  @remark = ""
+  @remark = none
 }
 
 pub fn undo_move() {
   catch_up()
   if not @history.undo(edit @board) { return }
-  @remark = ""
+  @remark = none
   save_trails()
 }
 
@@ -145,12 +147,12 @@ pub fn take_hint() {
   @chosen = hint.snail_to_help(@board, @puzzle.solution, @chosen) else return
   begin_move()
   hint.help(edit @board, @puzzle.solution, @chosen)
-  @remark = "{character(@chosen).title} has sniffed out a way that leaves room for the rest."
+  @remark = :news("{character(@chosen).title} has sniffed out a way that leaves room for the rest.")
   end_move()
 }
 
 pub fn start_over() {
-  @remark = ""
+  @remark = none
   begin_move()
   @board = @board.cleared()
   end_move()

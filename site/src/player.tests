@@ -7,11 +7,13 @@ import ./making/recipes { ParcelNumber }
 import ./progress { Progress }
 import ./rules/board { Board }
 import ./rules/grid { Square }
+import ./rules/leading
 import ./rules/samples { square }
 import ./scene/camera { Camera, Lens }
 import ./scene/pose { Point, Pose }
 import ./scene/rig { Rig }
-import ./scene/sight { turn_to_show }
+import ./scene/sight { Arrow, heading_of, turn_to_show }
+import ./village { character }
 
 pub data Player { tab: BrowserTab, solution: Board, lens: Lens }
 
@@ -73,8 +75,54 @@ pub fn Player.drag(self, squares: [Square]) {
   wait(500ms)
 }
 
+pub fn Player.saved(self) -> Progress {
+  json.decode<Progress>(@tab.stored(:local, "progress") else return Progress())
+}
+
+pub fn Player.saved_board(self) -> Board { @saved().restore(@saved().current, @solution) }
+
+pub fn Player.reload(edit self) {
+  @tab.reload()
+  @lens.camera = Camera.facing(@solution.parcel.shape)
+}
+
+// Picks the snail from the list, and leads it over the squares with the arrows.
+pub fn Player.lead(edit self, snail: Int, squares: [Square]) {
+  @choose(snail)
+  for to in squares {
+    (shape, from) = (@solution.parcel.shape, @saved_board().head(snail))
+    arrow = Arrow.all.first_where(one => {
+      shape.across(from, heading_of(one, @lens.camera, from.side)) == to
+    })
+
+    @tab.press((arrow else panic("the squares don't adjoin")).name)
+    @turn_to(snail)
+  }
+}
+
+pub fn Player.choose(edit self, snail: Int) {
+  @tab.click(css(".snail", showing: character(snail).title))
+  @turn_to(snail)
+}
+
+// Follows the turn that the page makes to show a snail, since the arrows go by what's seen.
+pub fn Player.turn_to(edit self, snail: Int) {
+  board = @saved_board()
+  steps = leading.open_steps(board, snail)
+  var rig = Rig(@lens.camera)
+  if turn_to_show(rig.goal, board.parcel.shape, board.head(snail), steps) is some(turn) {
+    rig.turn(turn)
+  }
+
+  rig.straighten()
+  @lens.camera = rig.goal
+}
+
 // The snails that are home, and the bare squares.
 pub fn Player.tally(self) -> List<Text> { @tab.texts(css(".tally dd")) }
+
+// How each snail is getting on.
+pub fn Player.roster(self) -> List<Text> { @tab.texts(css(".roster small")) }
 
 pub fn Player.remark(self) -> Text { @tab.texts(css(".remark")).join("") }
 

@@ -2,7 +2,6 @@ import json
 import test_tabs { css, open_tab }
 import ./making/recipes
 import ./player { Player, poppy_way }
-import ./progress { Progress }
 
 with test_tabs
 
@@ -178,7 +177,7 @@ fn interrupt(player: Player, interruption: Interruption) {
       tab.press("escape")
     }
     :other_parcel_saved | :other_save_missed => {
-      var progress = saved_progress(player)
+      var progress = player.saved()
       progress.record(progress.current + 1, player.solution)
       progress.turn_to(recipes.ParcelNumber(progress.current + 1))
       is_heard = interruption == :other_parcel_saved
@@ -187,13 +186,9 @@ fn interrupt(player: Player, interruption: Interruption) {
   }
 }
 
-fn saved_progress(player: Player) -> Progress {
-  json.decode<Progress>(player.tab.stored(:local, "progress") else return Progress())
-}
-
 fn expect_shown_and_saved(player: Player, bare_count: Int) {
   expect player.tally()[1] == "{bare_count}"
-  expect saved_progress(player).restore(1, player.solution).bare_count() == bare_count
+  expect player.saved().restore(1, player.solution).bare_count() == bare_count
 }
 
 test "whatever else happens, each move is shown, is saved and can be undone" {

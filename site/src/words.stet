@@ -1,12 +1,16 @@
 // What the line under the parcel says.
 import ./rules/board { Board, Refusal }
+import ./rules/cut_off
 import ./village { character }
 
-// This is empty for an ordinary step.
-pub fn about_step(board: Board, snail: Int, refusal: Refusal?) -> Text {
+// An excuse says why a snail that isn't home couldn't step.
+pub type Remark = excuse(Text) | news(Text)
+
+// This is none for an ordinary step.
+pub fn about_step(board: Board, snail: Int, refusal: Refusal?) -> Remark? {
   name = character(snail).title
-  if board.is_home(snail) { return "{name} has reached the stamp. Delicious!" }
-  if refusal is some(reason) { "{name} {excuse(reason)}" } else { "" }
+  if board.is_home(snail) { return :news("{name} has reached the stamp. Delicious!") }
+  :excuse("{name} {excuse(try refusal)}")
 }
 
 table excuse(refusal: Refusal) -> Str {
@@ -16,6 +20,17 @@ table excuse(refusal: Refusal) -> Str {
   :address      => "mustn't eat the address!"
   :trail        => "won't cross a trail."
   :wrong_stamp  => "won't touch another snail's stamp."
+}
+
+// This is none if no snail is cut off.
+pub fn warning(board: Board, cut_off_snails: [Int], chosen: Int) -> Text? {
+  stuck = if cut_off_snails.has(chosen) { chosen } else { try cut_off_snails.first() }
+  remedy = match cut_off.trail_in_the_way(board, stuck, chosen) {
+    some(snail) => "Try moving {character(snail).title}'s trail."
+    none => "More than one trail is in the way."
+  }
+
+  "{character(stuck).title} is cut off from the stamp. {remedy}"
 }
 
 pub fn verdict(bare_count: Int) -> Text {

@@ -2,12 +2,7 @@ import random
 import ../making/puzzle { Puzzle }
 import ../making/recipes { ParcelNumber }
 import ./leading
-import ./samples { muddled, walked }
-
-const poppy = 0
-const bertie = 1
-const basil = 2
-const viola = 3
+import ./samples { basil, bertie, muddled, poppy, viola, walked }
 
 fn bare(number: ParcelNumber) -> Board { Puzzle.numbered(number).solution.cleared() }
 

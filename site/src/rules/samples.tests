@@ -7,6 +7,11 @@ import ./leading
 import ./parcel { Parcel, Snail }
 import ./shape { Shape }
 
+pub const poppy = 0
+pub const bertie = 1
+pub const basil = 2
+pub const viola = 3
+
 pub fn square(x: Int, y: Int, z: Int, side: Side) -> Square {
   Square { cube: Cube { x, y, z }, side }
 }
