@@ -252,10 +252,29 @@ dialog h2 { margin: 0 auto 0 0; font-size: 1.5rem }
 
 /* Small windows */
 
-@media (max-width: 1040px) {
-  .tools { gap: 0.25rem; padding-bottom: 0.5rem }
-  .tool { flex: 0 1 5rem; flex-direction: column; gap: 0.15rem; padding: 0.45rem 0; border-radius: 0.6rem; font-size: 0.68rem }
+@media (max-width: 1200px) {
+  .tools { gap: 0.2rem; padding: 0 0.25rem 0.5rem }
+
+  /* There's room for a label of two lines, so one that wraps doesn't resize the canvas. */
+  .tool {
+    display: grid;
+    grid-template-rows: auto 1fr;
+    place-items: center;
+    flex: 0 1 5rem;
+    gap: 0;
+    height: 3.2rem;
+    padding: 0.35rem 0.1rem 0.1rem;
+    border-radius: 0.6rem;
+    font-size: 0.68rem;
+    line-height: 1.1;
+    text-align: center;
+    white-space: normal;
+  }
+
   .tool svg { width: 1.1rem; height: 1.1rem }
+}
+
+@media (max-width: 1040px) {
   .remark { height: 3.1em; font-size: 0.98rem }
 }
 

@@ -1,9 +1,10 @@
 import math { pi }
 import test_tabs { BrowserTab, css, open_tab, wait }
 import vectors { vec2 }
-import ./player { Player, bertie_stamp, blue, poppy_way }
-import ./rules/samples { square }
-import ./scene/pose { about, direction }
+import ./player { Player, bertie_stamp, blue, poppy_way, red }
+import ./rules/samples { basil, bertie, poppy, square, squares }
+import ./scene/camera { Camera }
+import ./scene/pose { Pose, about, direction }
 
 with test_tabs
 
@@ -81,6 +82,50 @@ test "each hint brings a snail home and can be undone, and all of them cover the
   expect player.tab.texts(css(".postmark")) == ["First class"]
 }
 
+test "a nudge puts a snail right for three squares, and is one move for Undo" {
+  set_time_limit(2m)
+  var player = Player()
+  player.lead(poppy, squares("211 top, 211 right"))
+  player.lead(bertie, squares("130 right, 120 right, 210 top, 210 right"))
+  before = player.saved_board()
+  player.choose(poppy)
+  player.tab.click("Nudge")
+  expect player.saved_board().trails[..2] == [
+    squares("212 top, 211 top, 210 top, 210 back, 110 back"),
+    squares("130 top, 130 right, 120 right"),
+  ]
+  expect player.tally() == ["0 of 3", "47"]
+  expect player.remark() == "Poppy has sniffed out the next few squares."
+
+  // The parcel has turned to show her, on its back.
+  player.turn_to(poppy)
+  player.lens.camera =
+    Camera.around(player.solution.parcel.shape.squares().map(Pose.of), player.lens.camera.rotation)
+  wait(2s)
+  expect player.sees(square(2, 1, 0, :back), red, spot: vec2(0.0, -0.45))
+  player.tab.click("Undo")
+  expect player.saved_board() == before and player.roster() == ["2 steps", "4 steps", "waiting"]
+}
+
+test "G nudges each snail home in turn, to first class" {
+  set_time_limit(2m)
+  player = Player()
+  player.tab.press("g")
+  expect player.saved_board().head(poppy) == square(2, 1, 0, :back) and player.tally()[1] == "50"
+  for (snail, presses) in [(poppy, 5), (bertie, 10), (basil, 3)] {
+    for _ in 0..presses {
+      expect player.roster()[snail] != "home"
+      player.tab.press("g")
+    }
+
+    expect player.tally()[0] == "{snail + 1} of 3"
+  }
+
+  expect player.tab.texts(css(".postmark")) == ["First class"]
+  player.tab.click("Wrap it up")
+  expect player.tab.is_disabled("Nudge")
+}
+
 test "the keys leave the parcel alone while the help is open" {
   player = Player()
   player.tab.click("How to play")
@@ -110,6 +155,27 @@ test "the busiest parcel fits a small phone, either way up" {
   }
 }
 
+test "every button fits its label and the window, and one more doesn't resize the canvas" {
+  set_time_limit(2m)
+  tab = Player().tab
+  for key in ["h", "h", "h"] { tab.press(key) }
+  tab.click("Wrap it up")
+  for (width, height) in [(360, 640), (640, 360), (830, 640), (1050, 640), (1210, 640)] {
+    tab.resize(width, height)
+    (stage, canvas) = (tab.bounding_box(css(".stage")), tab.bounding_box(css("canvas")))
+    tools = tab.bounding_boxes(css(".tool"))
+    expect tools.size == 8 and not tab.overflows_horizontally(css("html, .tools, .tool"))
+    for tool in tools {
+      expect stage.x <= tool.x and tool.x + tool.width <= stage.x + stage.width
+      expect min(tool.width, tool.height) >= 36.0
+    }
+
+    tab.click("Start over")
+    expect tab.bounding_box(css("canvas")) == canvas
+    tab.click("Undo")
+  }
+}
+
 test "the page stands up to random steps" {
   set_time_limit(3m)
   Player().tab.run_random_steps(40)
@@ -130,7 +196,7 @@ test "an arrow doesn't take a snail across taut string to its own trail" {
 test "a button keeps the focus, however often it's pressed, until it's disabled or gone" {
   set_time_limit(2m)
   tab = Player(number: 14).tab
-  for button in ["Sound", "Turn left", "Turn over", "Turn right", "Hint", "Undo"] {
+  for button in ["Sound", "Turn left", "Turn over", "Turn right", "Nudge", "Hint", "Undo"] {
     expect_focus_kept(tab, button, if button == "Undo" { 2 } else { 3 })
   }
 

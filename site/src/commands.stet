@@ -16,6 +16,7 @@ pub type Deed =
   | zoom_in
   | zoom_out
   | undo
+  | nudge
   | hint
   | start_over
   | unwrap
@@ -33,6 +34,7 @@ pub const listed: List<Command<Deed>> = [
   Command { id: :zoom_in, label: "Zoom in", keys: "plus" },
   Command { id: :zoom_out, label: "Zoom out", keys: "-" },
   Command { id: :undo, label: "Undo", keys: "mod+z" },
+  Command { id: :nudge, label: "Nudge", keys: "g" },
   Command { id: :hint, label: "Hint", keys: "h" },
 ]
 
@@ -58,6 +60,10 @@ pub fn run(deed: Deed) {
     :zoom_in => motion.zoom_by(zoom_step)
     :zoom_out => motion.zoom_by(1.0 / zoom_step)
     :undo => play.undo_move()
+    :nudge => {
+      play.take_nudge()
+      motion.show_snail()
+    }
     :hint => {
       play.take_hint()
       motion.show_snail()

@@ -38,6 +38,12 @@ pub view Help(on.close) {
             "under the parcel says whose trail to move. Having no warning doesn't promise that the "
             "parcel can be finished."
           </li>
+          <li>
+            <b>"Nudge"</b>
+            " takes a snail back to where it left the hint's trail, and then three squares along it. "
+            <b>"Hint"</b>
+            " lays that whole trail. Both take back any trail that's in the way."
+          </li>
         </ul>
       </section>
       <section class="wide-only">

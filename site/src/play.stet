@@ -151,6 +151,14 @@ pub fn take_hint() {
   end_move()
 }
 
+pub fn take_nudge() {
+  @chosen = hint.snail_to_help(@board, @puzzle.solution, @chosen) else return
+  begin_move()
+  hint.nudge(edit @board, @puzzle.solution, @chosen)
+  @remark = :news("{character(@chosen).title} has sniffed out the next few squares.")
+  end_move()
+}
+
 pub fn start_over() {
   @remark = none
   begin_move()

@@ -1,4 +1,4 @@
-// A hint gives one snail its whole trail from the solution.
+// A hint gives one snail its whole trail from the solution, and a nudge the next few squares of it.
 import ./board { Board }
 import ./grid { Square }
 import ./leading
@@ -30,8 +30,27 @@ pub fn help(edit board: Board, solution: Board, snail: Int) {
     }
   }
 
-  clear_the_way(edit board, solution, snail)
-  if leading.walk(edit board, snail, solution.trails[snail][1..]) is not none {
+  lay(edit board, solution, snail, solution.trails[snail].size)
+}
+
+// The snail goes back to where it left the solution's trail, and on for three squares of that.
+pub fn nudge(edit board: Board, solution: Board, snail: Int) {
+  way = solution.trails[snail]
+  lay(edit board, solution, snail, min(shared_size(board.trails[snail], way) + 3, way.size))
+}
+
+// How many squares the trail has before it first leaves the way.
+fn shared_size(trail: [Square], way: [Square]) -> Int {
+  var size = 0
+  while size < min(trail.size, way.size) and trail[size] == way[size] { size += 1 }
+
+  size
+}
+
+// Gives the snail this many squares of the solution's trail.
+fn lay(edit board: Board, solution: Board, snail: Int, size: Int) {
+  clear_the_way(edit board, solution, snail, size)
+  if leading.walk(edit board, snail, solution.trails[snail][1..size]) is not none {
     panic("the solution is another parcel's")
   }
 }
@@ -43,18 +62,19 @@ pub spec fn gave_way(was: [Square], now: [Square], way: [Square]) -> Bool {
     and (now.size == was.size or way.has(was[now.size]))
 }
 
-fn clear_the_way(edit board: Board, solution: Board, snail: Int) {
+fn clear_the_way(edit board: Board, solution: Board, snail: Int, size: Int) {
+  require 1 <= size <= solution.trails[snail].size
   claim identical(board.parcel, old board.parcel) and board.trails[snail].size == 1
   claim every other, trail in board.trails {
-    other == snail or gave_way(old board.trails[other], trail, solution.trails[snail])
+    other == snail or gave_way(old board.trails[other], trail, solution.trails[snail][..size])
   }
 
   // No muddle can block a hint.
   claim if identical(board.parcel, solution.parcel) {
-    board.can_walk(snail, solution.trails[snail][1..])
+    board.can_walk(snail, solution.trails[snail][1..size])
   }
 
-  way = solution.trails[snail]
+  way = solution.trails[snail][..size]
   board.shorten(snail, 1)
   for other in 0..board.trails.size {
     if other == snail { continue }
