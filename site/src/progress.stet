@@ -17,11 +17,31 @@ pub Mark is Json
 // A trail is saved as the border that it leaves each square by.
 type Border = Int where 0 <= it <= 3
 
-pub type Entry { mark: Mark = :waiting, trails: List<List<Border>> = [] }
+// `unaided` is the best postmark that was earned without help, and is :waiting until there's one.
+// `is_helped` is none in a save from before help was recorded.
+pub type Entry {
+  mark: Mark = :waiting,
+  unaided: Mark = :waiting,
+  trails: List<List<Border>> = [],
+  is_helped: Bool? = none,
+}
+
 pub Entry is Json
 
 pub type Progress { pub readonly current: ParcelNumber = 1, entries: Map<Int, Entry> = Map() }
   claim every method { keeps_postmarks(old self, self) }
+  // A helped parcel never earns an unaided postmark.
+  claim every method {
+    every number: Int {
+      if (old self).is_helped(number) or @is_helped(number) {
+        @unaided(number) == (old self).unaided(number)
+      }
+    }
+  }
+  // Only starting over clears the help.
+  claim every method except [start_over] {
+    every number: Int { @is_helped(number) or not (old self).is_helped(number) }
+  }
 
 pub Progress is Json
 
@@ -30,16 +50,20 @@ pub fn Progress.from_json(text: Str) -> Progress? {
 }
 
 // Another version of the page may have saved a value that this one can't read. That costs just the
-// postmark or the trail that it's in.
+// postmark or the trail that it's in. If it said whether the parcel was helped, nobody knows now,
+// so the parcel counts as helped.
 fn salvage(text: Str) -> Progress? {
   saved = json.parse(text) catch _ { return none }
   var entries = Map<Int, Entry>()
   for pair in try saved.at("entries").as_list() {
     (number, entry) = (pair.item(0).as_int() else continue, pair.item(1))
     trails = entry.at("trails").as_list() else json.no_items
+    unaided = entry.at("unaided").decode<Mark>() catch _ { Mark.waiting }
     entries[number] = Entry {
-      mark: entry.at("mark").decode<Mark>() catch _ { Mark.waiting },
+      mark: entry.at("mark").decode<Mark>() catch _ { unaided },
+      unaided,
       trails: trails.map(trail => trail.decode<List<Border>>() catch _ { [] }),
+      is_helped: entry.at("is_helped").opt_bool() catch _ { true },
     }
   }
 
@@ -61,9 +85,11 @@ pub fn Progress.turn_to(edit self, number: ParcelNumber) {
 // No postmark that has been earned is lost or lowered, on any parcel.
 spec fn keeps_postmarks(was: Progress, now: Progress) -> Bool {
   every number: Int {
-    if was.mark(number).is_earned() { Int(now.mark(number)) >= Int(was.mark(number)) }
+    keeps(was.mark(number), now.mark(number)) and keeps(was.unaided(number), now.unaided(number))
   }
 }
+
+spec fn keeps(was: Mark, now: Mark) -> Bool { not was.is_earned() or Int(now) >= Int(was) }
 
 pub fn mark_for(board: Board) -> Mark {
   claim (result == :first_class) == (board.is_solved() and board.is_covered())
@@ -82,11 +108,27 @@ pub fn Mark.is_earned(self) -> Bool { self is :delivered | :first_class }
 
 pub fn Progress.mark(self, number: Int) -> Mark { @entries.get(number)?.mark else :waiting }
 
-pub fn Progress.record(edit self, number: Int, board: Board) {
+pub fn Progress.unaided(self, number: Int) -> Mark { @entries.get(number)?.unaided else :waiting }
+
+// Nobody knows how the steps in an earlier save were found, so they count as helped.
+pub fn Progress.is_helped(self, number: Int) -> Bool {
+  entry = @entries.get(number) else return false
+  entry.is_helped else entry.trails.any(trail => not trail.is_empty())
+}
+
+pub fn Progress.record(edit self, number: Int, board: Board, brings_help: Bool = false) {
   // A parcel has the best postmark that it has earned, and until then shows how far it has got.
   claim @mark(number) == match (old self).mark(number) {
     :first_class => Mark.first_class
     :delivered if mark_for(board) != :first_class => Mark.delivered
+    else => mark_for(board)
+  }
+
+  // Solving a parcel that isn't helped earns that postmark unaided, and the best one is kept.
+  claim @is_helped(number) == (brings_help or (old self).is_helped(number))
+  claim @unaided(number) == match (old self).unaided(number) {
+    best if @is_helped(number) or not board.is_solved() => best
+    :first_class => Mark.first_class
     else => mark_for(board)
   }
 
@@ -104,9 +146,43 @@ pub fn Progress.record(edit self, number: Int, board: Board) {
 
   claim @current == old @current
 
-  (before, now) = (@mark(number), mark_for(board))
-  mark = if before.is_earned() and Int(before) > Int(now) { before } else { now }
-  @entries[number] = Entry { mark, trails: borders_crossed(board) }
+  (now, unaided) = (mark_for(board), @unaided(number))
+  is_helped = brings_help or @is_helped(number)
+  @entries[number] = Entry {
+    mark: @mark(number).after(now),
+    unaided: if now.is_earned() and not is_helped { unaided.after(now) } else { unaided },
+    trails: borders_crossed(board),
+    is_helped,
+  }
+}
+
+// The help goes together with every step that it may have led to.
+pub fn Progress.start_over(edit self, number: Int) {
+  claim not @is_helped(number)
+  claim every solution: Board {
+    if @restore(number, solution) returns restored {
+      every trail in restored.trails { trail.size == 1 }
+    }
+  }
+
+  claim @mark(number)
+    == if (old self).mark(number).is_earned() { (old self).mark(number) } else { Mark.waiting }
+  claim @unaided(number) == (old self).unaided(number)
+  claim every other: Int {
+    other == number or @entries.get(other) == (old @entries).get(other)
+  }
+
+  @entries[number] = Entry {
+    mark: @mark(number).after(:waiting),
+    unaided: @unaided(number),
+    trails: [],
+    is_helped: false,
+  }
+}
+
+// A postmark that has been earned gives way only to a better one.
+fn Mark.after(self, now: Mark) -> Mark {
+  if @is_earned() and Int(self) > Int(now) { self } else { now }
 }
 
 // Whether crossing these borders, one after another, leads along the whole trail.

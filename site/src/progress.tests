@@ -57,17 +57,19 @@ test "whichever value of a save is spoiled, all the others are kept" {
     progress.record(number, Puzzle.numbered(ParcelNumber(number)).solution)
   }
 
+  progress.record(1, Puzzle.numbered(1).solution, brings_help: true)
   progress.turn_to(3)
   (text, junk) = (json.encode(progress), each("-1", "121", "1.5", "null", `"express"`, "[[]]"))
   for at in 0..text.size {
-    is_mark = text[at..].starts_with(`"first_class"`)
-    if not (is_mark or text[at].is_digit()) { continue }
-    after = text[at + if is_mark { 13 } else { 1 }..]
+    word = [`"first_class"`, "true", "false"].first_where(one => text[at..].starts_with(one))
+    if word is none and not text[at].is_digit() { continue }
+    after = text[at + (word?.size else 1)..]
     found = Progress.from_json("{text[..at]}{junk}{after}") else Progress()
 
     // An entry is lost whole only if it's the parcel's number that's spoiled.
     is_number = after.starts_with(`,{`)
-    expect lost_values(progress, found) <= if is_number { 1 + 4 } else { 1 }
+    expect lost_values(progress, found) <= if is_number { 2 + 4 } else { 1 }
+    expect found.is_helped(1) or not found.entries.has(1)
     expect [1, 3].any(number => found.entries.get(number) == progress.entries.get(number))
   }
 }
@@ -77,10 +79,42 @@ fn lost_values(was: Progress, now: Progress) -> Int {
   var lost = if now.current == was.current { 0 } else { 1 }
   for number, entry in was.entries {
     if now.mark(number) != entry.mark { lost += 1 }
+    if now.unaided(number) != entry.unaided { lost += 1 }
     for snail, trail in entry.trails {
       if now.entries.get(number)?.trails.get(snail) != trail { lost += 1 }
     }
   }
 
   lost
+}
+
+test "a postmark is unaided only if there has been no help since the parcel was started over" {
+  solution = Puzzle.numbered(1).solution
+  var progress = Progress(), rng = random.new(1)
+  hasty = rerouted(solution, edit rng)
+  progress.record(1, hasty)
+  expect progress.unaided(1) == :delivered and not progress.is_helped(1)
+
+  // Rubbing the trails out by hand isn't starting over.
+  progress.record(1, hasty, brings_help: true)
+  for board in [solution.cleared(), solution] { progress.record(1, board) }
+  expect (progress.mark(1), progress.unaided(1)) == (:first_class, :delivered)
+  expect progress.is_helped(1) and not progress.is_helped(2)
+  progress.start_over(1)
+  expect progress.restore(1, solution) == solution.cleared() and progress.mark(1) == :first_class
+  for board in [solution, hasty] { progress.record(1, board) }
+  expect progress.unaided(1) == :first_class and progress.unaided(2) == :waiting
+}
+
+test "in an earlier save, damaged or not, nothing is unaided and any steps count as helped" {
+  earlier = """
+    \{"current":{each(1, 121)},"entries":[
+    [1,\{"mark":"begun","trails":[[],[3],[]]}],
+    [2,\{"mark":"first_class","trails":[[],[],[],[]]}]]}
+    """
+  var progress = Progress.from_json(earlier) else panic("it can be read")
+  expect progress.is_helped(1) and not progress.is_helped(2)
+  expect progress.mark(2) == :first_class and progress.unaided(2) == :waiting
+  progress.record(1, Puzzle.numbered(1).solution.cleared())
+  expect progress.is_helped(1)
 }
