@@ -112,6 +112,19 @@ canvas:active { cursor: grabbing }
   text-transform: uppercase;
 }
 
+/* It fits within its line, so the canvas keeps its size when this appears. */
+.helped {
+  margin-left: 0.3em;
+  padding: 0 0.5em;
+  border-radius: 1em;
+  background: var(--faded-ink);
+  color: var(--envelope);
+  font-size: 0.72rem;
+  letter-spacing: normal;
+  line-height: 1;
+  text-transform: none;
+}
+
 .roster { display: grid; gap: 2px; margin: 0 -0.5rem; padding: 0; list-style: none }
 
 .snail {
@@ -188,6 +201,8 @@ canvas:active { cursor: grabbing }
 
 .gift { font-size: 3.6rem; line-height: 1.1 }
 
+.postmarks { display: grid; gap: 0.4rem }
+
 .postmark {
   justify-self: center;
   margin: 0;
@@ -203,6 +218,7 @@ canvas:active { cursor: grabbing }
 }
 
 .mark-delivered { color: #2f5c9e }
+.unaided { color: #1c6b45; rotate: 4deg }
 
 @media (prefers-reduced-motion: no-preference) {
   .receipt .postmark { animation: thump 0.25s 0.3s ease-in backwards }
@@ -235,17 +251,18 @@ dialog h2 { margin: 0 auto 0 0; font-size: 1.5rem }
 
 .signet {
   display: grid;
-  grid-template-rows: auto auto 1.8rem;
+  grid-template-rows: auto auto minmax(2.5rem, auto);
   place-items: center;
   gap: 0.2rem;
   width: 100%;
+  height: 100%;
   padding: 0.8rem 0.25rem 0.5rem;
   border-radius: 0.5rem;
   background: var(--manila);
 
   b { font: 600 1rem var(--font-heading) }
   .gift { font-size: 2.4rem }
-  .postmark { border-width: 3px; font-size: 0.62rem; rotate: -4deg }
+  .postmark { border-width: 3px; font-size: 0.62rem; text-align: center; white-space: normal; rotate: -4deg }
   &:hover { background: #ead8b0 }
   &[aria-current=true] { box-shadow: 0 0 0 2px #b99c6a }
 }

@@ -94,7 +94,7 @@ test "a nudge puts a snail right for three squares, and is one move for Undo" {
     squares("212 top, 211 top, 210 top, 210 back, 110 back"),
     squares("130 top, 130 right, 120 right"),
   ]
-  expect player.tally() == ["0 of 3", "47"]
+  expect player.tally() == ["0 of 3", "47"] and player.is_helped()
   expect player.remark() == "Poppy has sniffed out the next few squares."
 
   // The parcel has turned to show her, on its back.
@@ -105,9 +105,10 @@ test "a nudge puts a snail right for three squares, and is one move for Undo" {
   expect player.sees(square(2, 1, 0, :back), red, spot: vec2(0.0, -0.45))
   player.tab.click("Undo")
   expect player.saved_board() == before and player.roster() == ["2 steps", "4 steps", "waiting"]
+  expect player.is_helped()
 }
 
-test "G nudges each snail home in turn, to first class" {
+test "G nudges each snail home in turn, to a first class that is never unaided" {
   set_time_limit(2m)
   player = Player()
   player.tab.press("g")
@@ -121,9 +122,15 @@ test "G nudges each snail home in turn, to first class" {
     expect player.tally()[0] == "{snail + 1} of 3"
   }
 
-  expect player.tab.texts(css(".postmark")) == ["First class"]
+  expect player.receipt() == ["First class"] and player.postbag()[0] == "First class"
   player.tab.click("Wrap it up")
-  expect player.tab.is_disabled("Nudge")
+  expect player.tab.is_disabled("Nudge") and player.is_helped()
+  player.tab.click("Start over")
+  expect not player.is_helped()
+  player.tab.click("Undo")
+  expect player.is_helped() and player.tally() == ["3 of 3", "0"]
+  player.tab.click("Unwrap")
+  expect player.receipt() == ["First class"] and player.postbag()[0] == "First class"
 }
 
 test "the keys leave the parcel alone while the help is open" {

@@ -44,6 +44,11 @@ pub view Help(on.close) {
             <b>"Hint"</b>
             " lays that whole trail. Both take back any trail that's in the way."
           </li>
+          <li>
+            <b>"Unaided."</b>
+            " Solve a parcel without Nudge or Hint, and its postmark says so. Either one marks the "
+            "parcel as helped, and only Start over clears that. Warnings aren't help."
+          </li>
         </ul>
       </section>
       <section class="wide-only">

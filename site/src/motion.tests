@@ -14,7 +14,7 @@ test "the solved wrapping unfolds, with each trail on its own squares" {
   set_time_limit(2m)
   var player = Player()
   player.solve_first_parcel()
-  expect player.tab.texts(css(".postmark")) == ["Delivered"]
+  expect player.receipt() == ["Delivered", "Unaided"]
   expect player.remark() == "Every snail is home! For first class, cover 37 more squares."
   wait(7s)
 

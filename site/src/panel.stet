@@ -9,7 +9,10 @@ import ./village { character }
 pub view Panel() {
   <section class="panel" aria-label="This parcel">
     <hgroup>
-      <p>"Parcel {play.number}"</p>
+      <p>
+        "Parcel {play.number}"
+        if play.is_helped { " " <span class="helped">"Helped"</span> }
+      </p>
       <h2>"For {village.addressee(play.number).title}"</h2>
     </hgroup>
     if play.is_unwrapped {
@@ -32,7 +35,10 @@ view Receipt() {
 
   <div class="receipt">
     <span class="gift" aria-hidden="true">{@villager.gift}</span>
-    <p class="postmark mark-{@mark.name}">{@mark.label}</p>
+    <div class="postmarks">
+      <p class="postmark mark-{@mark.name}">{@mark.label}</p>
+      if not play.is_helped { <p class="postmark unaided">"Unaided"</p> }
+    </div>
     <q>{village.thanks(@villager)}</q>
     if ParcelNumber.of(play.number + 1) is some(next) {
       <button class="primary" autofocus on.click={commands.open(next)}>

@@ -39,7 +39,10 @@ pub var is_unwrapped = false
 
 // A move is all that's done in one drag, or by one key or button, and Undo takes it back whole.
 var before_move: Board? = none
-var history = undo.History<Board>.new(max_steps: 200)
+var history = undo.History<Position>.new(max_steps: 200)
+
+// Trails that were helped bring their help back with them, so Undo can't pass them off as unaided.
+data Position { board: Board, is_helped: Bool }
 
 pub live head = @board.head(@chosen)
 pub live home_count = @board.home_count()
@@ -47,7 +50,8 @@ pub live bare_count = @board.bare_count()
 pub live cut_off_snails = cut_off.cut_off_snails(@board)
 pub live can_hint = @board.trails != @puzzle.solution.trails
 pub live can_undo = @history.can_undo()
-pub live has_begun = @board.trails.any(trail => trail.size > 1)
+pub live is_helped = @progress.is_helped(@number)
+pub live can_start_over = @is_helped or @board.trails.any(trail => trail.size > 1)
 
 pub fn open(wanted: ParcelNumber) {
   @saved.change(it => it.turn_to(wanted))
@@ -87,9 +91,9 @@ fn follow_other_tab() {
 // replace the move that's under way, which was made on stale ones.
 fn catch_up() { @saved.read_again() }
 
-fn save_trails() {
+fn save_trails(brings_help: Bool) {
   (played, trails) = (@number, @board)
-  @saved.change(it => it.record(played, trails))
+  @saved.change(it => it.record(played, trails, brings_help: brings_help))
 }
 
 pub fn choose(snail: Int) {
@@ -117,12 +121,12 @@ fn begin_move() {
   if @before_move is none { @before_move = @board }
 }
 
-pub fn end_move() {
+pub fn end_move(brings_help: Bool = false) {
   catch_up()
   before = @before_move.take() else return
   if before.trails == @board.trails { return }
-  @history.record(before)
-  save_trails()
+  @history.record(Position { board: before, is_helped: @is_helped })
+  save_trails(brings_help)
   unwrap()
 }
 
@@ -138,9 +142,11 @@ pub fn wrap_again() {
 
 pub fn undo_move() {
   catch_up()
-  if not @history.undo(edit @board) { return }
+  var position = Position { board: @board, is_helped: @is_helped }
+  if not @history.undo(edit position) { return }
+  @board = position.board
   @remark = none
-  save_trails()
+  save_trails(position.is_helped)
 }
 
 pub fn take_hint() {
@@ -148,7 +154,7 @@ pub fn take_hint() {
   begin_move()
   hint.help(edit @board, @puzzle.solution, @chosen)
   @remark = :news("{character(@chosen).title} has sniffed out a way that leaves room for the rest.")
-  end_move()
+  end_move(brings_help: true)
 }
 
 pub fn take_nudge() {
@@ -156,12 +162,17 @@ pub fn take_nudge() {
   begin_move()
   hint.nudge(edit @board, @puzzle.solution, @chosen)
   @remark = :news("{character(@chosen).title} has sniffed out the next few squares.")
-  end_move()
+  end_move(brings_help: true)
 }
 
+// This is a move even on bare paper, where all that it clears is the help.
 pub fn start_over() {
   @remark = none
   begin_move()
+  catch_up()
+  before = @before_move.take() else return
+  @history.record(Position { board: before, is_helped: @is_helped })
   @board = @board.cleared()
-  end_move()
+  played = @number
+  @saved.change(it => it.start_over(played))
 }

@@ -124,6 +124,19 @@ pub fn Player.tally(self) -> List<Text> { @tab.texts(css(".tally dd")) }
 // How each snail is getting on.
 pub fn Player.roster(self) -> List<Text> { @tab.texts(css(".roster small")) }
 
+pub fn Player.is_helped(self) -> Bool { @tab.is_visible("Helped") }
+
+// The postmarks on the receipt.
+pub fn Player.receipt(self) -> List<Text> { @tab.texts(css(".receipt .postmark")) }
+
+// What the postbag says of each parcel in this round.
+pub fn Player.postbag(self) -> List<Text> {
+  @tab.click("Postbag")
+  labels = @tab.texts(css(".ticket small"))
+  @tab.press("escape")
+  labels
+}
+
 pub fn Player.remark(self) -> Text { @tab.texts(css(".remark")).join("") }
 
 // Whether a spot on the square has this color, in any light.

@@ -5,6 +5,7 @@ import ./commands
 import ./making/recipes { ParcelNumber, last_parcel, recipe_for, round_size }
 import ./play
 import ./village
+import ./words
 
 const round_count = last_parcel / round_size
 
@@ -59,6 +60,7 @@ pub view Postbag(on.close) {
 view Ticket(number: ParcelNumber, may_take_focus: Bool, on.pick) {
   live villager = village.addressee(number)
   live mark = play.progress.mark(number)
+  live label = words.postmarks(@mark, play.progress.unaided(number))
 
   <button
     class="plain ticket"
@@ -74,7 +76,7 @@ view Ticket(number: ParcelNumber, may_take_focus: Bool, on.pick) {
     </span>
     <b>"{number}. {@villager.title}"</b>
     <small class="mark-{@mark.name}" class.postmark={@mark.is_earned()}>
-      if @mark == :waiting { "{recipe_for(number).snail_count} snails" } else { {@mark.label} }
+      if @mark == :waiting { "{recipe_for(number).snail_count} snails" } else { {@label} }
     </small>
   </button>
 }

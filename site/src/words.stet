@@ -1,4 +1,5 @@
-// What the line under the parcel says.
+// What the line under the parcel says, and how the postbag words its postmarks.
+import ./progress { Mark }
 import ./rules/board { Board, Refusal }
 import ./rules/cut_off
 import ./village { character }
@@ -49,4 +50,13 @@ pub fn advice(board: Board, snail: Int) -> Text {
   errand = "Drag {who.title} to the stamp with the {who.motif}."
   if board.parcel.string.is_empty() { return "{errand} Drag anywhere else to turn the parcel." }
   "{errand} String can be passed only at its slack loops."
+}
+
+pub fn postmarks(best: Mark, unaided: Mark) -> Text {
+  if not unaided.is_earned() { return best.label }
+  if unaided == best {
+    "{best.label}, unaided"
+  } else {
+    "{best.label}, {unaided.label.lower_ascii()} unaided"
+  }
 }

@@ -22,7 +22,7 @@ test "a warning comes with the step that cuts a snail off, and lasts until there
   expect player.roster() == ["6 steps", "waiting", "cut off"]
   player.lead(poppy, squares("002 bottom"))
   expect player.roster() == ["5 steps", "waiting", "waiting"]
-  expect player.remark().starts_with("Drag Poppy")
+  expect player.remark().starts_with("Drag Poppy") and not player.is_helped()
 }
 
 test "the line names a trail only while rubbing out that one would be enough" {
