@@ -249,9 +249,9 @@ dialog h2 { margin: 0 auto 0 0; font-size: 1.5rem }
   list-style: none;
 }
 
-.signet {
+.ticket {
   display: grid;
-  grid-template-rows: auto auto minmax(2.5rem, auto);
+  grid-template-rows: auto auto minmax(1.8rem, 1fr);
   place-items: center;
   gap: 0.2rem;
   width: 100%;
