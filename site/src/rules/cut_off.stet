@@ -14,13 +14,13 @@ pub fn is_cut_off(board: Board, snail: Int) -> Bool {
   claim result == not can_get_home(board, snail)
 
   (head, stamp) = (board.head(snail), board.parcel.snails[snail].stamp)
-  var reached: List<Square> = [head]
+  var reached = Set.of([head])
   var done = 0
   while done < reached.size {
-    from = reached[done]
+    from = copy reached.key_at(done)
     if from == stamp { return false }
     for to in board.parcel.shape.neighbors(from) {
-      if not reached.has(to) and can_step(board, snail, from, to) { reached.push(to) }
+      if not reached.has(to) and can_step(board, snail, from, to) { reached.add(to) }
     }
 
     done += 1
