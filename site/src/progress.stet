@@ -209,7 +209,7 @@ fn borders_crossed(board: Board) -> List<List<Border>> {
 
 pub fn Progress.restore(self, number: Int, solution: Board) -> Board {
   claim identical(result.parcel, solution.parcel)
-  claim if not @entries.has(number) {
+  claim if @entries.get(number)?.trails.is_empty() != false {
     every trail in result.trails { trail.size == 1 }
   }
 

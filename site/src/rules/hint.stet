@@ -9,6 +9,14 @@ pub fn snail_to_help(board: Board, solution: Board, chosen: Int) -> Int? {
   claim (result is none) == every snail, trail in board.trails { trail == solution.trails[snail] }
   claim if result is some(snail) { board.trails[snail] != solution.trails[snail] }
 
+  // With no snail left to help, the parcel is first class.
+  claim if result is none
+      and identical(board.parcel, solution.parcel)
+      and solution.is_solved()
+      and solution.is_covered() {
+    board.is_solved() and board.is_covered()
+  }
+
   astray = board.snails().filter(snail => board.trails[snail] != solution.trails[snail])
   astray.min_by(snail => (board.is_home(snail), snail != chosen))
 }
@@ -35,12 +43,45 @@ pub fn help(edit board: Board, solution: Board, snail: Int) {
 
 // The snail goes back to where it left the solution's trail, and on for three squares of that.
 pub fn nudge(edit board: Board, solution: Board, snail: Int) {
+  spec right = solution.trails[snail]
+  spec kept = shared_size(old board.trails[snail], right)
+  spec size = min(kept + 3, right.size)
+  claim identical(board.parcel, old board.parcel)
+  claim if identical(board.parcel, solution.parcel) { board.trails[snail] == right[..size] }
+  claim every other, trail in board.trails {
+    other == snail or gave_way(old board.trails[other], trail, right[kept..size])
+  }
+
+  // This count can't fall forever. So nudges come to an end, when there's no snail left to help.
+  claim if identical(board.parcel, solution.parcel)
+      and solution.is_solved()
+      and old board.trails[snail] != right {
+    0 <= squares_to_go(board, solution) < squares_to_go(old board, solution)
+  }
+
   way = solution.trails[snail]
   lay(edit board, solution, snail, min(shared_size(board.trails[snail], way) + 3, way.size))
+  proof {
+    if identical(board.parcel, solution.parcel)
+        and solution.is_solved()
+        and old board.trails[snail] != right {
+      prove kept < right.size
+      prove board.trails[snail] == right[..size]
+      prove squares_left(board, solution, snail) < squares_left(old board, solution, snail)
+      prove every other in 0..board.trails.size {
+        0 <= squares_left(board, solution, other) <= squares_left(old board, solution, other)
+      }
+    }
+  }
 }
 
 // How many squares the trail has before it first leaves the way.
 fn shared_size(trail: [Square], way: [Square]) -> Int {
+  claim 0 <= result <= min(trail.size, way.size) and trail[..result] == way[..result]
+  claim result == min(trail.size, way.size) or trail[result] != way[result]
+  claim never panics
+  claim terminates
+
   var size = 0
   while size < min(trail.size, way.size) and trail[size] == way[size] { size += 1 }
 
@@ -80,4 +121,13 @@ fn clear_the_way(edit board: Board, solution: Board, snail: Int, size: Int) {
     if other == snail { continue }
     board.shorten(other, board.trails[other].find_where(square => way.has(square)) else continue)
   }
+}
+
+// How many of the solution's squares are still to be laid, after the start that each trail shares.
+spec fn squares_to_go(board: Board, solution: Board) -> Int {
+  range_list(0, solution.trails.size).sum(snail => squares_left(board, solution, snail))
+}
+
+spec fn squares_left(board: Board, solution: Board, snail: Int) -> Int {
+  solution.trails[snail].size - shared_size(board.trails[snail], solution.trails[snail])
 }
