@@ -69,77 +69,6 @@ pub fn is_cut_off(board: Board, snail: Int) -> Bool {
   true
 }
 
-spec fn is_step(board: Board, snail: Int, from: Square, to: Square) -> Bool {
-  board.is_bare(to)
-    and board.parcel.can_cross(from, to)
-    and board.parcel.stamps_allow(snail, from, to)
-}
-
-spec fn is_explored(board: Board, snail: Int, from: Square, reached: Set<Square>) -> Bool {
-  every to: Square {
-    if is_step(board, snail, from, to) { reached.has(to) }
-  }
-}
-
-// A way to `from` either passes over `to` already, or can go on to it.
-proof fn one_step_farther(board: Board, snail: Int, from: Square, to: Square) {
-  require 0 <= snail < board.trails.size
-  require can_reach(board, snail, from) and is_step(board, snail, from, to)
-  claim can_reach(board, snail, to)
-
-  prove every way: Way {
-    if leads_to(board, snail, way, from) { can_reach(board, snail, to) }
-  } by {
-    if leads_to(board, snail, way, from) {
-      if way.squares.find(to) is some(at) {
-        passes_over(board, snail, way.squares, at)
-      } else {
-        goes_on(board, snail, way.squares, from, to)
-      }
-    }
-  }
-}
-
-proof fn passes_over(board: Board, snail: Int, way: [Square], at: Int) {
-  require 0 <= snail < board.trails.size
-  require board.can_walk(snail, way) and 0 <= at < way.size
-  claim can_reach(board, snail, way[at])
-
-  if at == way.size - 1 {
-    prove leads_to(board, snail, Way { squares: way }, way[at])
-  } else {
-    passes_over(board, snail, way[..way.size - 1], at)
-  }
-}
-
-proof fn goes_on(board: Board, snail: Int, way: [Square], from: Square, to: Square) {
-  require 0 <= snail < board.trails.size
-  require leads_to(board, snail, Way { squares: way }, from)
-    and is_step(board, snail, from, to)
-    and not way.has(to)
-  claim can_reach(board, snail, to)
-
-  longer = way + [to]
-  prove every i, square in longer { not longer[..i].has(square) } by { cases i < way.size }
-  prove every i, square in longer {
-    is_step(board, snail, if i == 0 { board.head(snail) } else { longer[i - 1] }, square)
-  } by {
-    cases i < way.size
-  }
-
-  prove board.can_walk(snail, longer)
-  prove leads_to(board, snail, Way { squares: longer }, to)
-}
-
-// If no step leaves these squares, then no way does.
-proof fn no_way_out(board: Board, snail: Int, squares: Set<Square>, way: [Square]) {
-  require squares.has(board.head(snail))
-  require every from in squares { is_explored(board, snail, from, squares) }
-  claim if board.can_walk(snail, way) { squares.has(way.last() else board.head(snail)) }
-
-  if way.size > 0 { no_way_out(board, snail, squares, way[..way.size - 1]) }
-}
-
 // Whether the rules would allow this step, once the snail had come to `from`.
 fn can_step(board: Board, snail: Int, from: Square, to: Square) -> Bool {
   require from != board.parcel.snails[snail].stamp
@@ -185,4 +114,64 @@ fn rubbed_out(take board: Board, snail: Int) -> Board {
 
   board.shorten(snail, 1)
   board
+}
+
+// The rest is for the proof of `is_cut_off`.
+
+spec fn is_step(board: Board, snail: Int, from: Square, to: Square) -> Bool {
+  board.is_bare(to)
+    and board.parcel.can_cross(from, to)
+    and board.parcel.stamps_allow(snail, from, to)
+}
+
+spec fn is_explored(board: Board, snail: Int, from: Square, reached: Set<Square>) -> Bool {
+  every to: Square {
+    if is_step(board, snail, from, to) { reached.has(to) }
+  }
+}
+
+// A way to `from` either passes over `to` already, or can go on to it.
+proof fn one_step_farther(board: Board, snail: Int, from: Square, to: Square) {
+  require 0 <= snail < board.trails.size
+  require can_reach(board, snail, from) and is_step(board, snail, from, to)
+  claim can_reach(board, snail, to)
+
+  prove every way: Way {
+    if leads_to(board, snail, way, from) { can_reach(board, snail, to) }
+  } by {
+    if leads_to(board, snail, way, from) {
+      if way.squares.find(to) is some(at) {
+        passes_over(board, snail, way.squares, at)
+      } else {
+        goes_on(board, snail, way.squares, from, to)
+      }
+    }
+  }
+}
+
+proof fn passes_over(board: Board, snail: Int, way: [Square], at: Int) {
+  require 0 <= snail < board.trails.size
+  require board.can_walk(snail, way) and 0 <= at < way.size
+  claim can_reach(board, snail, way[at])
+
+  if at < way.size - 1 { passes_over(board, snail, way[..way.size - 1], at) }
+}
+
+proof fn goes_on(board: Board, snail: Int, way: [Square], from: Square, to: Square) {
+  require 0 <= snail < board.trails.size
+  require leads_to(board, snail, Way { squares: way }, from)
+    and is_step(board, snail, from, to)
+    and not way.has(to)
+  claim can_reach(board, snail, to)
+
+  prove board.can_walk(snail, way + [to])
+}
+
+// If no step leaves these squares, then no way does.
+proof fn no_way_out(board: Board, snail: Int, squares: Set<Square>, way: [Square]) {
+  require squares.has(board.head(snail))
+  require every from in squares { is_explored(board, snail, from, squares) }
+  claim if board.can_walk(snail, way) { squares.has(way.last() else board.head(snail)) }
+
+  if way.size > 0 { no_way_out(board, snail, squares, way[..way.size - 1]) }
 }
