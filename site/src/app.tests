@@ -143,6 +143,14 @@ test "the keys leave the parcel alone while the help is open" {
   expect player.tally() == ["0 of 3", "52"]
 }
 
+test "the help explains the warning, Nudge and unaided postmarks, on a phone too" {
+  tab = Player().tab
+  tab.resize(360, 640)
+  tab.click("How to play")
+  expect tab.texts(css(".help li b")) == ["Cut off.", "Nudge", "Hint", "Unaided."]
+  expect tab.has_text(css(".help"), "no warning doesn't promise that the parcel can be finished")
+}
+
 test "the sound stays off after a reload" {
   tab = Player().tab
   expect tab.attribute("Sound", "aria-pressed") == "true"
