@@ -7,8 +7,8 @@ joined up.
 - **Drag a snail** to lead it, or tap a square up to three steps away. Hold it at an edge, and the
   parcel turns to show the way on. Drag back, or tap a trail, to shorten it.
 - **Drag anywhere else** to turn the parcel, and pinch or scroll to zoom.
-- **With the keys,** the arrows crawl, N picks the next snail, and + and - zoom. "How to play" lists
-  the rest.
+- **With the keys,** the arrows crawl, N picks the next snail, G nudges, and + and - zoom. "How to
+  play" lists the rest.
 - **A hint** lays one snail's whole trail, and takes back any that's in its way.
 - **A nudge** takes the same snail back to where it left the hint's trail, and then three squares
   along it, or home if that's nearer. It cuts only the trails that are on those squares.
@@ -78,13 +78,24 @@ taut string, and it's only tested that its answer is right.
   on the trail itself isn't a lead, and takes the snail back to any square of it.
 - Which longer leads are taken, and the reason that's given for a refusal, are only tested.
 
-**Hints,** given the same parcel's solution.
+**Warnings.** That the list and the line show these answers, and which snail the line speaks of, are
+only tested.
 
-- A hint picks a snail whose trail isn't the solution's, whenever there is one. Which of them it picks
+- A snail is found to be cut off just when it isn't home and no run of allowed steps takes it there.
+- A trail that's named would open a way if it alone were rubbed out. One is named whenever there is
+  one, in the order of preference above.
+
+**Hints and nudges,** given the same parcel's solution.
+
+- Both pick a snail whose trail isn't the solution's, whenever there is one. Which of them they pick
   is only tested.
-- It lays that snail's whole trail, and no other trail can block it.
+- A hint lays that snail's whole trail, and no other trail can block it.
 - Another trail is cut just before its first square that's in the way, and is otherwise left whole. So
   a trail that follows the solution is never cut.
+- A nudge leaves the snail three squares past where it first left the solution's trail, or home. Another
+  trail is cut just before its first square among those, and is otherwise left whole.
+- Enough nudges take any position to first class. Each leaves fewer of the solution's squares to lay,
+  and when there's no snail left to pick, the parcel is solved with no square bare.
 
 **Saving.** The browser's storage, sharing it between tabs, and reading a damaged save are only tested.
 
@@ -92,7 +103,11 @@ taut string, and it's only tested that its answer is right.
   solved with some bare.
 - Recording a move gives the parcel the better of that postmark and the one that it had earned. It
   leaves every other parcel's postmark and trails alone. No method of the record lowers an earned
-  postmark.
+  postmark, unaided or not.
+- While the record says that a parcel is helped, its unaided postmark doesn't change. Otherwise, solving
+  it gives it the better of that postmark and its best unaided one.
+- Only starting over clears the help, and that clears the parcel's trails too. It's only tested that
+  Hint, Nudge and Undo tell the record of help, and that an earlier save's steps count as helped.
 - Recorded trails come back exactly, on the same parcel, and the record reads back from its JSON. That
   a number keeps its parcel is only tested.
 
@@ -118,12 +133,15 @@ On all 120 parcels:
 
 On a few parcels, in Chromium:
 
-- The pointer, the keys, Undo, and loading a save from the page's first version.
+- The pointer, the keys, Undo, and loading saves from earlier versions of the page.
+- Warnings, in the middle of a drag too, and help that's shared with another tab or can't be saved.
+- Every button fits a phone that's 360 pixels wide.
 - A press picks the snail whose shell is painted there, even in a crowd or round a corner.
 - What's drawn, by reading pixels back from the canvas. That includes the string that's in clear view
   on two sides of four parcels, and the dots of one arc.
 
-No test listens to the sound.
+No test listens to the sound, or times a drag. Timed by hand in desktop Chromium, a step on the largest
+parcel takes about 5 ms, of which the warnings take 2.
 
 ## Choices where the brief is silent
 
@@ -139,6 +157,9 @@ No test listens to the sound.
   way. A drag is saved only when it ends.
 - A value in a save that can't be read, as another version might write, costs just the postmark or the
   trail that it's in. The page doesn't mention it, and keeps the old text under "progress.replaced".
+  If it's the value that says whether a parcel was helped, that parcel counts as helped.
+- Help and unaided postmarks are saved with the rest. So a tab that's still running the page from before
+  they existed drops them when it saves, and keeps the old text under that same key.
 - A parcel comes from its number alone. A change to making/, or to the order of a shape's squares, may
   change the parcels, and a test then fails. Saved trails would stop at the first step that no longer
   fits.
@@ -149,7 +170,7 @@ It's all in site/src. The five folders have no vars or views.
 
 | | |
 |-|-|
-| rules/ | The grid, the parcel, the board, leading and hints, with their claims |
+| rules/ | The grid, the parcel, the board, leading, hints and warnings, with their claims |
 | making/ | The generator: stacking, wrapping, weaving trails, and picking the most tangled weave |
 | unfolding/ | Tearing the paper into a flat net, swinging it open, and joining torn trails |
 | scene/ | Where things are in space, and the camera |
