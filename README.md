@@ -34,6 +34,8 @@ be finished.
   that is. That replaces every remark, except why a snail that isn't home couldn't step.
 - It names a trail which would open a way if it alone were rubbed out. It prefers the chosen snail's,
   then the cut-off snail's own, and then the first in the list.
+- Each name in that line has the snail's emblem beside it, in its color. A screen reader gets just the
+  words.
 
 A parcel is *helped* once Hint or Nudge is used on it. Solving one that isn't earns its postmark
 *unaided*, and the postbag keeps the best of those beside the best of all.
@@ -42,6 +44,24 @@ A parcel is *helped* once Hint or Nudge is used on it. Solving one that isn't ea
   through a reload, a change of parcel and other tabs.
 - In a save from before help was recorded, no postmark is unaided, and a parcel with steps on it counts
   as helped.
+
+## The best delivery
+
+Whenever a parcel's trails solve it, they become its *best delivery*, unless the one that it has leaves
+fewer squares bare. So the later one wins a tie.
+
+- It lasts through Start over, a reload, a change of parcel and other tabs.
+- While a parcel has one and isn't solved, "Put back" stands where Unwrap would. Its key is B, which
+  otherwise does nothing.
+- Put back replaces every trail with the best delivery's, as one move for Undo, and the parcel unwraps.
+- In a save from before best deliveries were kept, trails that solve their parcel are its best delivery.
+  Any other parcel has none until it's next solved.
+
+## Limits
+
+A tab that's still running an older page drops what that page doesn't know of when it saves. That's the
+best deliveries, and for a page that's older still, help and unaided postmarks. It keeps the old text
+under "progress.replaced".
 
 ## The rules that it keeps
 
@@ -158,8 +178,12 @@ parcel takes about 5 ms, of which the warnings take 2.
 - A value in a save that can't be read, as another version might write, costs just the postmark or the
   trail that it's in. The page doesn't mention it, and keeps the old text under "progress.replaced".
   If it's the value that says whether a parcel was helped, that parcel counts as helped.
-- Help and unaided postmarks are saved with the rest. So a tab that's still running the page from before
-  they existed drops them when it saves, and keeps the old text under that same key.
+- Putting back a delivery that was helped brings "Helped" back, or Start over and Put back would turn
+  any hinted solution into an unaided one. Putting back one that wasn't is no help, and clears none.
+- A best delivery that was made unaided stays so if the very same trails come again with help, as they
+  can by Undo or Put back.
+- Trails count as a delivery when their move ends, as they do for a postmark. So a drag that reaches the
+  last stamp and backs off again delivers nothing.
 - A parcel comes from its number alone. A change to making/, or to the order of a shape's squares, may
   change the parcels, and a test then fails. Saved trails would stop at the first step that no longer
   fits.
