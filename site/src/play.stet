@@ -3,7 +3,7 @@ import storage
 import extra/undo
 import ./making/puzzle { Puzzle }
 import ./making/recipes { ParcelNumber }
-import ./progress { Progress }
+import ./progress { Position, Progress }
 import ./rules/board { Board }
 import ./rules/cut_off
 import ./rules/grid { Square }
@@ -40,9 +40,6 @@ pub var is_unwrapped = false
 // A move is all that's done in one drag, or by one key or button, and Undo takes it back whole.
 var before_move: Board? = none
 var history = undo.History<Position>.new(max_steps: 200)
-
-// Trails that were helped bring their help back with them, so Undo can't pass them off as unaided.
-data Position { board: Board, is_helped: Bool }
 
 pub live head = @board.head(@chosen)
 pub live home_count = @board.home_count()
@@ -173,6 +170,6 @@ pub fn start_over() {
   before = @before_move.take() else return
   @history.record(Position { board: before, is_helped: @is_helped })
   @board = @board.cleared()
-  played = @number
-  @saved.change(it => it.start_over(played))
+  (played, cleared) = (@number, @board)
+  @saved.change(it => it.start_over(played, cleared))
 }

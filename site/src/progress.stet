@@ -17,6 +17,14 @@ pub Mark is Json
 // A trail is saved as the border that it leaves each square by.
 type Border = Int where 0 <= it <= 3
 
+// Trails that were helped bring their help back with them, so neither Undo nor Put back can pass
+// them off as unaided.
+pub data Position { board: Board, is_helped: Bool }
+
+pub type SavedPosition { trails: List<List<Border>>, is_helped: Bool }
+
+pub SavedPosition is Json
+
 // `unaided` is the best postmark that was earned without help, and is :waiting until there's one.
 // `is_helped` is none in a save from before help was recorded.
 pub type Entry {
@@ -24,6 +32,7 @@ pub type Entry {
   unaided: Mark = :waiting,
   trails: List<List<Border>> = [],
   is_helped: Bool? = none,
+  best: SavedPosition? = none,
 }
 
 pub Entry is Json
@@ -50,24 +59,32 @@ pub fn Progress.from_json(text: Str) -> Progress? {
 }
 
 // Another version of the page may have saved a value that this one can't read. That costs just the
-// postmark or the trail that it's in. If it said whether the parcel was helped, nobody knows now,
-// so the parcel counts as helped.
+// postmark or the trail that it's in. If it said whether there was help, nobody knows now, so it
+// counts as help.
 fn salvage(text: Str) -> Progress? {
   saved = json.parse(text) catch _ { return none }
   var entries = Map<Int, Entry>()
   for pair in try saved.at("entries").as_list() {
     (number, entry) = (pair.item(0).as_int() else continue, pair.item(1))
-    trails = entry.at("trails").as_list() else json.no_items
+    best = entry.at("best")
     unaided = entry.at("unaided").decode<Mark>() catch _ { Mark.waiting }
     entries[number] = Entry {
       mark: entry.at("mark").decode<Mark>() catch _ { unaided },
       unaided,
-      trails: trails.map(trail => trail.decode<List<Border>>() catch _ { [] }),
+      trails: salvage_trails(entry.at("trails")) else [],
       is_helped: entry.at("is_helped").opt_bool() catch _ { true },
+      best: salvage_trails(best.at("trails")).map(trails => SavedPosition {
+        trails,
+        is_helped: best.at("is_helped").as_bool() else true,
+      }),
     }
   }
 
   Progress { current: saved.at("current").decode<ParcelNumber>() catch _ { 1 }, entries }
+}
+
+fn salvage_trails(saved: json.Node) -> List<List<Border>>? {
+  (try saved.as_list()).map(trail => trail.decode<List<Border>>() catch _ { [] })
 }
 
 pub proof fn reads_back_from_json(progress: Progress) {
@@ -116,6 +133,37 @@ pub fn Progress.is_helped(self, number: Int) -> Bool {
   entry.is_helped else entry.trails.any(trail => not trail.is_empty())
 }
 
+// An earlier save has no `best`, but its trails may solve the parcel. Any board on this parcel will
+// do for `solution`.
+pub fn Progress.best_delivery(self, number: Int, solution: Board) -> Position? {
+  entry = try @entries.get(number)
+  if entry.best is some(best) and delivery(best.trails, best.is_helped, solution) is some(found) {
+    return found
+  }
+
+  delivery(entry.trails, @is_helped(number), solution)
+}
+
+// This is none unless the trails solve the parcel, which damaged ones may not.
+fn delivery(trails: [List<Border>], is_helped: Bool, solution: Board) -> Position? {
+  board = retraced(trails, solution)
+  if board.is_solved() { Position { board, is_helped } } else { none }
+}
+
+fn best_after(take best: Position?, take latest: Position) -> Position? {
+  if not latest.board.is_solved() { return best }
+  earlier = best else return latest
+  if earlier.board.bare_count() < latest.board.bare_count() { return earlier }
+
+  // Trails that were found unaided still were, however they've come back.
+  if earlier.board.trails == latest.board.trails and not earlier.is_helped { return earlier }
+  latest
+}
+
+fn Position.saved(self) -> SavedPosition {
+  SavedPosition { trails: borders_crossed(@board), is_helped: @is_helped }
+}
+
 pub fn Progress.record(edit self, number: Int, board: Board, brings_help: Bool = false) {
   // A parcel has the best postmark that it has earned, and until then shows how far it has got.
   claim @mark(number) == match (old self).mark(number) {
@@ -148,16 +196,18 @@ pub fn Progress.record(edit self, number: Int, board: Board, brings_help: Bool =
 
   (now, unaided) = (mark_for(board), @unaided(number))
   is_helped = brings_help or @is_helped(number)
+  best = best_after(@best_delivery(number, board), Position { board, is_helped })
   @entries[number] = Entry {
     mark: @mark(number).after(now),
     unaided: if now.is_earned() and not is_helped { unaided.after(now) } else { unaided },
     trails: borders_crossed(board),
     is_helped,
+    best: best?.saved(),
   }
 }
 
 // The help goes together with every step that it may have led to.
-pub fn Progress.start_over(edit self, number: Int) {
+pub fn Progress.start_over(edit self, number: Int, board: Board) {
   claim not @is_helped(number)
   claim every solution: Board {
     if @restore(number, solution) returns restored {
@@ -177,6 +227,7 @@ pub fn Progress.start_over(edit self, number: Int) {
     unaided: @unaided(number),
     trails: [],
     is_helped: false,
+    best: @best_delivery(number, board)?.saved(),
   }
 }
 
@@ -222,17 +273,32 @@ pub fn Progress.restore(self, number: Int, solution: Board) -> Board {
     }
   }
 
+  entry = @entries.get(number) else return solution.cleared()
+  retraced(entry.trails, solution)
+}
+
+fn retraced(saved: [List<Border>], solution: Board) -> Board {
+  claim identical(result.parcel, solution.parcel)
+  claim if saved.is_empty() {
+    every trail in result.trails { trail.size == 1 }
+  }
+
+  claim every played: Board {
+    if identical(played.parcel, solution.parcel) and traces_all(saved, played) {
+      result.trails == played.trails
+    }
+  }
+
   var board = solution.cleared()
-  entry = @entries.get(number) else return board
-  for snail in 0..min(board.trails.size, entry.trails.size) {
+  for snail in 0..min(board.trails.size, saved.size) {
     invariant every later in snail..board.trails.size { board.trails[later].size == 1 }
     invariant every played: Board {
-      if identical(played.parcel, solution.parcel) and traces_all(entry.trails, played) {
+      if identical(played.parcel, solution.parcel) and traces_all(saved, played) {
         every done in 0..snail { board.trails[done] == played.trails[done] }
       }
     }
 
-    retrace(edit board, snail, entry.trails[snail])
+    retrace(edit board, snail, saved[snail])
   }
 
   board

@@ -1,6 +1,6 @@
 import random
 import ./making/puzzle { Puzzle }
-import ./rules/samples { front, letter, muddled, rerouted }
+import ./rules/samples { basil, bertie, front, letter, muddled, poppy, rerouted, walked }
 
 test "trails read back as they were saved, and starting over keeps the postmark" {
   solution = Puzzle.numbered(8).solution
@@ -69,6 +69,7 @@ test "whichever value of a save is spoiled, all the others are kept" {
     // An entry is lost whole only if it's the parcel's number that's spoiled.
     is_number = after.starts_with(`,{`)
     expect lost_values(progress, found) <= if is_number { 2 + 4 } else { 1 }
+    expect lost_best_trails(progress, found) <= if is_number { 4 } else { 1 }
     expect found.is_helped(1) or not found.entries.has(1)
     expect [1, 3].any(number => found.entries.get(number) == progress.entries.get(number))
   }
@@ -88,6 +89,17 @@ fn lost_values(was: Progress, now: Progress) -> Int {
   lost
 }
 
+fn lost_best_trails(was: Progress, now: Progress) -> Int {
+  var lost = 0
+  for number, entry in was.entries {
+    for snail, trail in (entry.best else continue).trails {
+      if now.entries.get(number)?.best?.trails.get(snail) != trail { lost += 1 }
+    }
+  }
+
+  lost
+}
+
 test "a postmark is unaided only if there has been no help since the parcel was started over" {
   solution = Puzzle.numbered(1).solution
   var progress = Progress(), rng = random.new(1)
@@ -100,7 +112,7 @@ test "a postmark is unaided only if there has been no help since the parcel was 
   for board in [solution.cleared(), solution] { progress.record(1, board) }
   expect (progress.mark(1), progress.unaided(1)) == (:first_class, :delivered)
   expect progress.is_helped(1) and not progress.is_helped(2)
-  progress.start_over(1)
+  progress.start_over(1, solution)
   expect progress.restore(1, solution) == solution.cleared() and progress.mark(1) == :first_class
   for board in [solution, hasty] { progress.record(1, board) }
   expect progress.unaided(1) == :first_class and progress.unaided(2) == :waiting
@@ -117,4 +129,93 @@ test "in an earlier save, damaged or not, nothing is unaided and any steps count
   expect progress.mark(2) == :first_class and progress.unaided(2) == :waiting
   progress.record(1, Puzzle.numbered(1).solution.cleared())
   expect progress.is_helped(1)
+}
+
+// The first two leave 37 squares bare, the third 35 and the last none.
+fn first_parcel_deliveries() -> List<Board> {
+  solution = Puzzle.numbered(1).solution
+  down = walked(solution.cleared(), bertie, "130 right, 120 right, 210 top, 210 right, 200 right")
+  start = walked(down, bertie, "200 bottom, 100 bottom, 101 bottom")
+  ways = [("012 top", ""), ("121 front", ""), ("012 top", "212 right, 212 front, ")]
+  by_hand = ways.map(((turn, detour)) => {
+    board = walked(start, poppy, "112 top, {turn}, 021 front, 031 front, 031 top, 030 top")
+    walked(board, basil, "{detour}202 front, 102 front")
+  })
+
+  by_hand + [solution]
+}
+
+test "the best delivery is the latest of those that left fewest squares bare" {
+  deliveries = first_parcel_deliveries()
+  expect deliveries.map(one => one.bare_count()) == [37, 37, 35, 0]
+  bare = deliveries[0].cleared()
+  for seed in 0..40 {
+    var progress = Progress(), made = List<Board>(), rng = random.new(seed)
+    for _ in 0..12 {
+      brings_help = rng.below(4) == 0
+      match rng.below(3) {
+        0 => progress.record(1, deliveries[rng.below(4)], brings_help: brings_help)
+        1 => progress.record(1, muddled(bare, rng.below(40), edit rng), brings_help: brings_help)
+        else => progress.start_over(1, bare)
+      }
+
+      progress = json.decode<Progress>(json.encode(progress))
+      board = progress.restore(1, bare)
+      if board.is_solved() { made.push(board) }
+      fewest = made.map(one => one.bare_count()).min()
+      expect progress.best_delivery(1, bare)?.board
+        == made.last_where(one => one.bare_count() == fewest)
+      expect progress.best_delivery(2, bare) is none
+    }
+  }
+}
+
+test "a best delivery is helped unless those very trails were delivered unaided" {
+  [short, tied, ..] = first_parcel_deliveries() else panic("there are four")
+  var progress = Progress()
+  for (board, brings_help, is_helped) in [
+    (short, true, true),
+    (short, false, false),
+    (short, true, false),
+    (tied, true, true),
+  ] {
+    progress.record(1, board, brings_help: brings_help)
+    progress.start_over(1, board)
+    expect progress.best_delivery(1, board) == Position { board, is_helped }
+  }
+}
+
+test "an earlier save's solved trails outlast the next move, with any help that they had" {
+  (help, is_helped) = each(("", true), (`,"is_helped":true`, true), (`,"is_helped":false`, false))
+  short = first_parcel_deliveries()[0]
+  trails = "[[2,2,3,3,3,3],[0,1,1,0,1,1,2,3],[2,2]]"
+  var progress = json.decode<Progress>("""
+    \{"entries":[[1,\{"mark":"delivered","trails":{trails}{help}}]]}
+    """)
+  best = Position { board: short, is_helped }
+  expect progress.best_delivery(1, short) == best
+  if each(true, false) {
+    progress.start_over(1, short)
+  } else {
+    progress.record(1, short.cleared(), brings_help: true)
+  }
+
+  expect progress.best_delivery(1, short) == best
+}
+
+test "a best delivery outlasts damage elsewhere, and is none if it no longer solves the parcel" {
+  short = first_parcel_deliveries()[0]
+  var progress = Progress()
+  progress.record(1, short)
+  progress.start_over(1, short)
+  for (part, junk, is_helped) in [
+    (`"delivered"`, `"express"`, some(false)),
+    (`[2,2]],"is_helped":false`, `[2,2]],"is_helped":null`, some(true)),
+    ("[2,2]]", "[2,4]]", none),
+    ("[2,2]]", "[2]]", none),
+  ] {
+    found = Progress.from_json(json.encode(progress).replace(part, junk)) else panic("it's JSON")
+    expect found.best_delivery(1, short)
+      == is_helped.map(flag => Position { board: short, is_helped: flag })
+  }
 }
