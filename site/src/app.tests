@@ -1,7 +1,7 @@
 import math { pi }
 import test_tabs { BrowserTab, css, open_tab, wait }
 import vectors { vec2 }
-import ./player { Player, bertie_stamp, blue, poppy_way, red }
+import ./player { Player, bertie_stamp, blue, expect_eight_buttons_fit, poppy_way, red }
 import ./rules/samples { basil, bertie, poppy, square, squares }
 import ./scene/camera { Camera }
 import ./scene/pose { Pose, about, direction }
@@ -143,11 +143,12 @@ test "the keys leave the parcel alone while the help is open" {
   expect player.tally() == ["0 of 3", "52"]
 }
 
-test "the help explains the warning, Nudge and unaided postmarks, on a phone too" {
+test "the help explains the warning, Nudge, unaided postmarks and Put back, on a phone too" {
   tab = Player().tab
-  tab.resize(360, 640)
   tab.click("How to play")
-  expect tab.texts(css(".help li b")) == ["Cut off.", "Nudge", "Hint", "Unaided."]
+  expect tab.texts(css(".help dl > *")).has("Put back B")
+  tab.resize(360, 640)
+  expect tab.texts(css(".help li b")) == ["Cut off.", "Nudge", "Hint", "Unaided.", "Put back"]
   expect tab.has_text(css(".help"), "no warning doesn't promise that the parcel can be finished")
 }
 
@@ -173,19 +174,21 @@ test "the busiest parcel fits a small phone, either way up" {
 test "every button fits its label and the window, and one more doesn't resize the canvas" {
   set_time_limit(2m)
   tab = Player().tab
+  windows = [(360, 640), (640, 360), (830, 640), (1050, 640), (1210, 640)]
+  seven_buttons = windows.map(((width, height)) => {
+    tab.resize(width, height)
+    tab.bounding_box(css("canvas"))
+  })
+
   for key in ["h", "h", "h"] { tab.press(key) }
   tab.click("Wrap it up")
-  for (width, height) in [(360, 640), (640, 360), (830, 640), (1050, 640), (1210, 640)] {
+  for i, (width, height) in windows {
     tab.resize(width, height)
-    (stage, canvas) = (tab.bounding_box(css(".stage")), tab.bounding_box(css("canvas")))
-    tools = tab.bounding_boxes(css(".tool"))
-    expect tools.size == 8 and not tab.overflows_horizontally(css("html, .tools, .tool"))
-    for tool in tools {
-      expect stage.x <= tool.x and tool.x + tool.width <= stage.x + stage.width
-      expect min(tool.width, tool.height) >= 36.0
-    }
-
+    canvas = tab.bounding_box(css("canvas"))
+    expect canvas == seven_buttons[i]
+    expect_eight_buttons_fit(tab)
     tab.click("Start over")
+    expect_eight_buttons_fit(tab)
     expect tab.bounding_box(css("canvas")) == canvas
     tab.click("Undo")
   }

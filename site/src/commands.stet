@@ -19,6 +19,7 @@ pub type Deed =
   | nudge
   | hint
   | start_over
+  | put_back
   | unwrap
   | wrap_again
 
@@ -36,6 +37,7 @@ pub const listed: List<Command<Deed>> = [
   Command { id: :undo, label: "Undo", keys: "mod+z" },
   Command { id: :nudge, label: "Nudge", keys: "g" },
   Command { id: :hint, label: "Hint", keys: "h" },
+  Command { id: :put_back, label: "Put back", keys: "b" },
 ]
 
 // On many keyboards, the key for + gives = unless Shift is held.
@@ -47,6 +49,9 @@ pub const all: List<Command<Deed>> = listed + [
 const zoom_step = 1.4
 
 pub fn run(deed: Deed) {
+  // Without its button, B mustn't even end a drag.
+  if deed == :put_back and not play.can_put_back { return }
+
   // A key can come in the middle of a drag.
   hand.let_go()
   if play.is_unwrapped and deed is not :wrap_again | :zoom_in | :zoom_out | :crawl(_) { return }
@@ -69,6 +74,7 @@ pub fn run(deed: Deed) {
       motion.show_snail()
     }
     :start_over => play.start_over()
+    :put_back => play.put_back()
     :unwrap => play.unwrap()
     :wrap_again => play.wrap_again()
   }

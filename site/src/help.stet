@@ -49,6 +49,11 @@ pub view Help(on.close) {
             " Solve a parcel without Nudge or Hint, and its postmark says so. Either one marks the "
             "parcel as helped, and only Start over clears that. Warnings aren't help."
           </li>
+          <li>
+            <b>"Put back"</b>
+            " replaces every trail with your best delivery of this parcel, the one that left fewest "
+            "squares bare. It's kept even if you start over. If it had help, that comes back too."
+          </li>
         </ul>
       </section>
       <section class="wide-only">

@@ -49,6 +49,8 @@ pub live can_hint = @board.trails != @puzzle.solution.trails
 pub live can_undo = @history.can_undo()
 pub live is_helped = @progress.is_helped(@number)
 pub live can_start_over = @is_helped or @board.trails.any(trail => trail.size > 1)
+pub live can_put_back = not @board.is_solved() and @best_delivery is not none
+live best_delivery = @progress.best_delivery(@number, @puzzle.solution)
 
 pub fn open(wanted: ParcelNumber) {
   @saved.change(it => it.turn_to(wanted))
@@ -160,6 +162,17 @@ pub fn take_nudge() {
   hint.nudge(edit @board, @puzzle.solution, @chosen)
   @remark = :news("{character(@chosen).title} has sniffed out the next few squares.")
   end_move(brings_help: true)
+}
+
+// It catches up before the move begins, since another tab may have made a better delivery.
+pub fn put_back() {
+  catch_up()
+  if @board.is_solved() { return }
+  best = @best_delivery else return
+  begin_move()
+  @board = best.board
+  @remark = none
+  end_move(brings_help: best.is_helped)
 }
 
 // This is a move even on bare paper, where all that it clears is the help.

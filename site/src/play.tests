@@ -1,7 +1,8 @@
 import json
-import test_tabs { css }
-import ./player { Player, basil_way, bertie_way, poppy_way }
-import ./rules/samples { basil, bertie, poppy, squares }
+import test_tabs { css, wait }
+import ./player { Player, basil_way, bertie_way, expect_eight_buttons_fit, poppy_way }
+import ./rules/board { Board }
+import ./rules/samples { basil, bertie, poppy, squares, walked }
 
 with test_tabs
 
@@ -130,4 +131,225 @@ test "an earlier save keeps its postmarks and trails, and earns nothing unaided 
   player.tab.click("Unwrap")
   expect player.receipt() == ["First class"]
   expect player.postbag()[..3] == ["First class", "On its way", "4 snails"]
+}
+
+// This leaves 37 squares bare, and the parcel wrapped up again.
+fn make_short_delivery(edit player: Player) -> Board {
+  player.lead(poppy, poppy_way[1..])
+  player.lead(basil, basil_way[1..])
+  player.lead(bertie, bertie_way[1..] + squares("200 bottom, 100 bottom, 101 bottom"))
+  expect_delivered(player, 37)
+  player.tab.click("Wrap it up")
+  player.saved_board()
+}
+
+fn expect_delivered(player: Player, bare_count: Int) {
+  expect player.tally() == ["3 of 3", "{bare_count}"]
+  expect player.receipt() == ["Delivered", "Unaided"]
+}
+
+// The button that comes after Start over, if there is one.
+fn eighth_button(player: Player) -> List<Text> { player.tab.texts(css(".tool"))[7..] }
+
+fn press_all(player: Player, buttons: [Str]) {
+  for button in buttons { player.tab.click(button) }
+}
+
+// It's one tap, which needs the parcel to be seen as at first.
+fn shorten_bertie(edit player: Player) {
+  player.reload()
+  wait(400ms)
+  player.tap_at(player.point_of(bertie_way[2]))
+  expect player.saved_board().head(bertie) == bertie_way[2] and player.tally() == ["2 of 3", "43"]
+}
+
+test "Put back takes Unwrap's place once a delivery is pulled apart, and is one move for Undo" {
+  set_time_limit(2m)
+  var player = Player()
+  screen = player.tab.screen()
+  player.tab.press("b")
+  expect eighth_button(player) == [] and player.tab.screen() == screen
+  expect player.tab.stored(:local, "progress") is none
+  short = make_short_delivery(edit player)
+  player.tab.press("b")
+  expect eighth_button(player) == ["Unwrap"] and player.receipt() == []
+  shorten_bertie(edit player)
+  expect eighth_button(player) == ["Put back"]
+  player.tab.click("Put back")
+  expect_delivered(player, 37)
+  expect player.saved_board() == short
+  press_all(player, ["Wrap it up", "Undo"])
+  expect player.saved_board().head(bertie) == bertie_way[2] and player.tally() == ["2 of 3", "43"]
+}
+
+test "the best delivery lasts through Start over, another parcel and a reload" {
+  set_time_limit(2m)
+  var player = Player()
+  short = make_short_delivery(edit player)
+  player.tab.click("Start over")
+  open_parcel(player, "Mr. Crumb")
+  expect eighth_button(player) == []
+  open_parcel(player, "Mrs. Thimble")
+  player.reload()
+  expect player.tally() == ["0 of 3", "53"]
+  player.tab.press("b")
+  expect_delivered(player, 37)
+  expect player.saved_board() == short
+}
+
+test "a delivery that leaves more squares bare doesn't replace the best" {
+  set_time_limit(2m)
+  var player = Player()
+  _ = make_short_delivery(edit player)
+  for (way, bare_count) in [
+    ("202 front, 202 right, 212 right, 212 front, 202 front, 102 front", 35),
+    ("202 front, 212 front, 212 right, 202 right, 202 front, 102 front", 37),
+  ] {
+    player.reload()
+    player.lead(basil, squares(way))
+    expect_delivered(player, bare_count)
+    player.tab.click("Wrap it up")
+  }
+
+  press_all(player, ["Start over", "Put back"])
+  expect_delivered(player, 35)
+  expect player.saved_board().trails[basil][1..]
+    == squares("212 right, 212 front, 202 front, 102 front")
+}
+
+test "the later delivery wins a tie" {
+  set_time_limit(2m)
+  var player = Player()
+  _ = make_short_delivery(edit player)
+  player.reload()
+  way = squares("112 top, 121 front, 021 front, 031 front, 031 top, 030 top")
+  player.lead(poppy, poppy_way[1..6].reversed() + way[1..])
+  expect_delivered(player, 37)
+  press_all(player, ["Wrap it up", "Start over", "Put back"])
+  expect player.saved_board().trails[poppy][1..] == way
+}
+
+test "Put back fits a phone and leaves nothing of the trails before it, until Undo" {
+  set_time_limit(2m)
+  var player = Player()
+  short = make_short_delivery(edit player)
+  start_afresh(edit player)
+  player.lead(poppy, squares("212 front, 202 front, 202 bottom, 102 bottom, 002 bottom, 002 left"))
+  player.tab.resize(360, 640)
+  (stray, warning) =
+    (player.saved_board(), "Basil is cut off from the stamp. Try moving Poppy's trail.")
+  expect player.tally()[1] == "47" and player.remark() == warning
+  expect_eight_buttons_fit(player.tab)
+  player.tab.click("Put back")
+  expect_delivered(player, 37)
+  expect player.saved_board() == short
+  press_all(player, ["Wrap it up", "Undo"])
+  expect player.saved_board() == stray and player.remark() == warning
+}
+
+test "the best delivery is shared with another tab" {
+  set_time_limit(2m)
+  var one = Player(), other = Player()
+  short = make_short_delivery(edit one)
+  other.tab.click("Start over")
+  for player in [one, other] {
+    expect player.tally() == ["0 of 3", "53"] and eighth_button(player) == ["Put back"]
+  }
+
+  one.tab.click("Put back")
+  for player in [one, other] { expect player.tally() == ["3 of 3", "37"] }
+  expect other.saved_board() == short and other.roster() == ["home", "home", "home"]
+}
+
+// The page saved these two entries before it had Put back.
+const save_without_best = """
+  \{"current":1,"entries":[[1,\{"mark":"delivered","unaided":"delivered",
+  "trails":[[2,2,3,3,3,3],[0,1,1,0,1,1,2,3],[2,2]],"is_helped":false}],
+  [2,\{"mark":"delivered","unaided":"delivered","trails":[],"is_helped":false}]]}
+  """
+
+fn with_short_delivery() -> Player {
+  player = Player()
+  player.tab.store(:local, "progress", save_without_best)
+  player
+}
+
+test "in an earlier save, trails that solve their parcel are its best delivery" {
+  set_time_limit(2m)
+  var player = with_short_delivery()
+  short = player.saved_board()
+  shorten_bertie(edit player)
+  player.reload()
+  player.tab.click("Put back")
+  expect_delivered(player, 37)
+  expect player.saved_board() == short
+  open_parcel(player, "Mr. Crumb")
+  expect eighth_button(player) == [] and player.postbag()[1] == "Delivered, unaided"
+}
+
+test "Start over and Put back can't pass off a helped delivery as unaided" {
+  set_time_limit(2m)
+  var player = Player()
+  hint_to_first_class(player)
+  start_afresh(edit player)
+  player.tab.click("Put back")
+  expect player.is_helped() and player.receipt() == ["First class"]
+
+  // Nor can taking the last step again by hand.
+  player.reload()
+  player.lead(basil, player.solution.trails[basil].reversed()[1..2] + [basil_way[2]])
+  expect player.receipt() == ["First class"] and player.postbag()[0] == "First class"
+}
+
+test "putting back an unaided delivery clears no help, and that delivery stays unaided" {
+  set_time_limit(2m)
+  player = with_short_delivery()
+  press_all(player, ["Start over", "Nudge", "Put back"])
+  expect player.is_helped() and player.receipt() == ["Delivered"]
+  press_all(player, ["Wrap it up", "Start over", "Put back"])
+  expect_delivered(player, 37)
+}
+
+test "a tab that missed a better delivery puts that one back, and doesn't save over it" {
+  set_time_limit(2m)
+  player = with_short_delivery()
+  player.tab.click("Start over")
+  var missed = player.saved()
+  missed.record(1, player.solution)
+  left = each(player.solution.cleared(), walked(player.solution.cleared(), poppy, "112 top"))
+  missed.record(1, left)
+  player.tab.store(:local, "progress", json.encode(missed), is_heard: false)
+  player.tab.click("Put back")
+  expect player.tally() == ["3 of 3", "0"] and player.saved_board() == player.solution
+  press_all(player, ["Wrap it up", "Undo"])
+  expect player.saved_board() == left
+}
+
+test "B leaves a drag alone if there's nothing to put back, and otherwise ends it" {
+  set_time_limit(2m)
+  player = Player()
+  player.hold(poppy_way[..2])
+  player.tab.press("b")
+  player.point_at(poppy_way[2])
+  player.tab.pointer_up()
+  expect player.roster()[poppy] == "2 steps"
+
+  player.tab.store(:local, "progress", save_without_best)
+  player.tab.reload()
+  wait(400ms)
+  player.hold(bertie_way[3..5].reversed())
+  player.tab.press("b")
+  player.point_at(bertie_way[2])
+  player.tab.pointer_up()
+  expect_delivered(player, 37)
+  press_all(player, ["Wrap it up", "Undo"])
+  expect player.saved_board().head(bertie) == bertie_way[3]
+}
+
+test "Put back works even when nothing can be saved" {
+  player = Player()
+  player.tab.set_storage_full(true)
+  hint_to_first_class(player)
+  press_all(player, ["Wrap it up", "Start over", "Put back"])
+  expect player.tally() == ["3 of 3", "0"] and player.is_helped()
 }

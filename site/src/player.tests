@@ -139,6 +139,15 @@ pub fn Player.postbag(self) -> List<Text> {
 
 pub fn Player.remark(self) -> Text { @tab.texts(css(".remark")).join("") }
 
+pub fn expect_eight_buttons_fit(tab: BrowserTab) {
+  (stage, tools) = (tab.bounding_box(css(".stage")), tab.bounding_boxes(css(".tool")))
+  expect tools.size == 8 and not tab.overflows_horizontally(css("html, .tools, .tool"))
+  for tool in tools {
+    expect stage.x <= tool.x and tool.x + tool.width <= stage.x + stage.width
+    expect min(tool.width, tool.height) >= 36.0
+  }
+}
+
 // Whether a spot on the square has this color, in any light.
 pub fn Player.sees(self, square: Square, color: Int, spot: Point = vec2(0.0, 0.0)) -> Bool {
   @sees_at(@lens.project(Pose.of(square).at(spot)), color)

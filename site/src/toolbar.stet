@@ -27,6 +27,8 @@ view ParcelTools() {
   </Tool>
   if play.board.is_solved() {
     <Tool deed={:unwrap} label="Unwrap"><Icon name={icons.package_open}/></Tool>
+  } else if play.can_put_back {
+    <Tool deed={:put_back} label="Put back"><Icon name={icons.archive_restore}/></Tool>
   }
 }
 
