@@ -73,6 +73,14 @@ canvas:active { cursor: grabbing }
   text-align: center;
 }
 
+/* The outline sets a dark emblem off from the stage, and the margins keep the line's height. */
+.name {
+  white-space: nowrap;
+
+  svg { display: inline-block; width: 1.2em; height: 1.2em; margin: -0.2em 0.15em -0.2em 0; vertical-align: -0.05em }
+  path { stroke-width: 3.5; stroke-linejoin: round; paint-order: stroke }
+}
+
 .tools { display: flex; justify-content: center; gap: 0.4rem; padding: 0 0.5rem 0.9rem }
 
 .tool {

@@ -9,7 +9,8 @@ import ./postbag { Postbag }
 import ./sound
 import ./stage { Stage }
 import ./toolbar { Toolbar }
-import ./words
+import ./village { character }
+import ./words { Phrase }
 
 var keyboard = shortcuts.Listener()
 var shows_postbag = false
@@ -17,14 +18,14 @@ var shows_help = false
 
 live warning = words.warning(play.board, play.cut_off_snails, play.chosen)
 
-live caption: Text = if play.is_unwrapped {
-  words.verdict(play.bare_count)
+live caption: List<Phrase> = if play.is_unwrapped {
+  [:plain(words.verdict(play.bare_count))]
 } else {
   match (play.remark, @warning) {
-    (some(:excuse(excuse)), _) => excuse
-    (_, some(text)) => text
-    (some(:news(news)), none) => news
-    (none, none) => words.advice(play.board, play.chosen)
+    (some(:excuse(excuse)), _) => [:plain(excuse)]
+    (_, some(phrases)) => phrases
+    (some(:news(news)), none) => [:plain(news)]
+    (none, none) => [:plain(words.advice(play.board, play.chosen))]
   }
 }
 
@@ -50,10 +51,37 @@ view Page() {
     <Panel/>
     <div class="stage">
       <Stage/>
-      <p class="remark" role="status">{@caption}</p>
+      <p class="remark" role="status"><Caption/></p>
       <Toolbar/>
     </div>
     if @shows_postbag { <Postbag on.close={@shows_postbag = false}/> }
     if @shows_help { <Help on.close={@shows_help = false}/> }
   </main>
+}
+
+view Caption() {
+  <span>
+    for i, phrase in @caption key i {
+      match phrase {
+        :plain(text) => "{text}"
+        :name(snail) => <SnailName snail={snail}/>
+      }
+    }
+  </span>
+}
+
+// On a phone the list has no names, so the emblem is what tells a newcomer who's meant.
+view SnailName(snail: Int) {
+  live who = character(snail)
+
+  <span class="name">
+    <svg viewBox="-12 -12 24 24" aria-hidden="true">
+      <path
+        d={@who.emblem}
+        fill="rgb({@who.color >> 16} {(@who.color >> 8) & 0xff} {@who.color & 0xff})"
+        stroke={@who.ink}
+      />
+    </svg>
+    {@who.title}
+  </span>
 }

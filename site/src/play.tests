@@ -1,6 +1,8 @@
 import json
 import test_tabs { css, wait }
-import ./player { Player, basil_way, bertie_way, expect_eight_buttons_fit, poppy_way }
+import ./player {
+  Player, basil_way, bertie_way, expect_eight_buttons_fit, green_leaf, poppy_way, red_heart,
+}
 import ./rules/board { Board }
 import ./rules/samples { basil, bertie, poppy, squares, walked }
 
@@ -239,6 +241,7 @@ test "Put back fits a phone and leaves nothing of the trails before it, until Un
   (stray, warning) =
     (player.saved_board(), "Basil is cut off from the stamp. Try moving Poppy's trail.")
   expect player.tally()[1] == "47" and player.remark() == warning
+  expect player.emblems() == [green_leaf, red_heart]
   expect_eight_buttons_fit(player.tab)
   player.tab.click("Put back")
   expect_delivered(player, 37)

@@ -13,7 +13,7 @@ import ./scene/camera { Camera, Lens }
 import ./scene/pose { Point, Pose }
 import ./scene/rig { Rig }
 import ./scene/sight { Arrow, heading_of, turn_to_show }
-import ./village { character }
+import ./village { Character, character }
 
 pub data Player { tab: BrowserTab, solution: Board, lens: Lens }
 
@@ -138,6 +138,21 @@ pub fn Player.postbag(self) -> List<Text> {
 }
 
 pub fn Player.remark(self) -> Text { @tab.texts(css(".remark")).join("") }
+
+// Each name in the line that has an emblem showing beside it, as in "Basil: leaf, rgb(29 154 78)".
+pub fn Player.emblems(self) -> List<Text> {
+  names = @tab.texts(css(".remark .name"))
+  List.filled_by(names.size, i => {
+    path = css(".remark .name:nth-of-type({i + 1}) svg[aria-hidden=true] path")
+    expect @tab.is_visible(path)
+    owner = Character.all.first_where(who => @tab.attribute(path, "d") == who.emblem)
+    "{names[i]}: {owner?.motif else "?"}, {@tab.attribute(path, "fill") else "?"}"
+  })
+}
+
+pub const red_heart: Text = "Poppy: heart, rgb(221 54 64)"
+pub const blue_star: Text = "Bertie: star, rgb(36 104 221)"
+pub const green_leaf: Text = "Basil: leaf, rgb(29 154 78)"
 
 pub fn expect_eight_buttons_fit(tab: BrowserTab) {
   (stage, tools) = (tab.bounding_box(css(".stage")), tab.bounding_boxes(css(".tool")))

@@ -7,6 +7,9 @@ import ./village { character }
 // An excuse says why a snail that isn't home couldn't step.
 pub type Remark = excuse(Text) | news(Text)
 
+// A piece of the line. A snail's `name` is shown with its emblem.
+pub type Phrase = plain(Text) | name(snail: Int)
+
 // This is none for an ordinary step.
 pub fn about_step(board: Board, snail: Int, refusal: Refusal?) -> Remark? {
   name = character(snail).title
@@ -24,14 +27,14 @@ table excuse(refusal: Refusal) -> Str {
 }
 
 // This is none if no snail is cut off.
-pub fn warning(board: Board, cut_off_snails: [Int], chosen: Int) -> Text? {
+pub fn warning(board: Board, cut_off_snails: [Int], chosen: Int) -> List<Phrase>? {
   stuck = if cut_off_snails.has(chosen) { chosen } else { try cut_off_snails.first() }
-  remedy = match cut_off.trail_in_the_way(board, stuck, chosen) {
-    some(snail) => "Try moving {character(snail).title}'s trail."
-    none => "More than one trail is in the way."
+  remedy: List<Phrase> = match cut_off.trail_in_the_way(board, stuck, chosen) {
+    some(snail) => [:plain("Try moving "), :name(snail), :plain("'s trail.")]
+    none => [:plain("More than one trail is in the way.")]
   }
 
-  "{character(stuck).title} is cut off from the stamp. {remedy}"
+  [Phrase.name(stuck), :plain(" is cut off from the stamp. ")] + remedy
 }
 
 pub fn verdict(bare_count: Int) -> Text {

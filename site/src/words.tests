@@ -1,6 +1,6 @@
 import test_tabs { css, wait }
-import ./player { Player, basil_way }
-import ./rules/samples { basil, bertie, poppy, squares, viola }
+import ./player { Player, basil_way, blue_star, green_leaf, red_heart }
+import ./rules/samples { basil, bertie, poppy, squares, viola, walked }
 
 with test_tabs
 
@@ -84,4 +84,40 @@ test "a warning comes and goes in the middle of a drag, with a sign that shows o
   player.tab.resize(360, 640)
   expect player.tab.texts(css(".sign")) == ["!"] and player.tab.is_visible(css(".cut-off .sign"))
   expect player.tab.is_visible("Poppy, with the heart: cut off")
+}
+
+test "each name in a warning has its emblem beside it, and no other line has any" {
+  set_time_limit(2m)
+  var player = Player()
+  expect player.remark().starts_with("Drag Poppy") and player.emblems() == []
+  bare = player.solution.cleared()
+  walled = walked(bare, bertie, "131 top, 031 top, 031 left, 030 left, 030 back")
+  crowded = walked(walked(walled, basil, "202 front, 102 front"), poppy, "212 right, 212 front")
+  stray = walked(bare, poppy, "212 front, 202 front, 202 bottom, 102 bottom, 002 bottom, 002 left")
+  for (board, emblems) in [
+    (walled, [red_heart, blue_star].list()),
+    (stray, [green_leaf, red_heart].list()),
+    (crowded, [red_heart].list()),
+  ] {
+    player.store(1, board)
+    expect player.emblems() == emblems
+  }
+}
+
+test "a warning with its emblems fits the line, and doesn't resize the canvas" {
+  set_time_limit(2m)
+  player = Player()
+  bare = player.solution.cleared()
+  for (width, height) in [(340, 640), (640, 340), (1280, 800)] {
+    player.store(1, bare)
+    player.tab.resize(width, height)
+    canvas = player.tab.bounding_box(css("canvas"))
+    player.store(1, walked(bare, bertie, "131 top, 031 top, 031 left, 030 left, 030 back"))
+    expect player.remark() == poppy_by_bertie and player.tab.bounding_box(css("canvas")) == canvas
+    (line, words) =
+      (player.tab.bounding_box(css(".remark")), player.tab.bounding_box(css(".remark > span")))
+    expect words.height <= line.height
+      and not player.tab.overflows_horizontally(css("html, .remark"))
+    expect player.tab.bounding_boxes(css(".name svg")).map(box => box.width >= 16.0) == [true, true]
+  }
 }
