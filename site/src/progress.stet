@@ -136,17 +136,54 @@ pub fn Progress.is_helped(self, number: Int) -> Bool {
 // An earlier save has no `best`, but its trails may solve the parcel. Any board on this parcel will
 // do for `solution`.
 pub fn Progress.best_delivery(self, number: Int, solution: Board) -> Position? {
-  entry = try @entries.get(number)
-  if entry.best is some(best) and delivery(best.trails, best.is_helped, solution) is some(found) {
+  claim if result is some(best) {
+    best.board.is_solved() and identical(best.board.parcel, solution.parcel)
+  }
+
+  // In an earlier save, the trails are the best delivery if they solve the parcel, or there's none.
+  claim every played: Board {
+    if identical(played.parcel, solution.parcel)
+        and @entries.get(number) is some(entry)
+        and entry.best is none
+        and traces_all(entry.trails, played) {
+      if played.is_solved() { result?.board.trails == played.trails } else { result is none }
+    }
+  }
+
+  (entry, bare) = (try @entries.get(number), solution.cleared())
+  if entry.best is some(best) and delivery(best.trails, best.is_helped, bare) is some(found) {
     return found
   }
 
-  delivery(entry.trails, @is_helped(number), solution)
+  delivery(entry.trails, @is_helped(number), bare)
+}
+
+// The claims below read the best delivery with the board that they have, and the page with another.
+pub proof fn any_board_finds_the_best(progress: Progress, number: Int, one: Board, other: Board) {
+  require identical(one.parcel, other.parcel)
+  claim if progress.best_delivery(number, one) returns found {
+    if progress.best_delivery(number, other) returns again { identical(found, again) }
+  }
+
+  prove if one.cleared() returns bare {
+    if other.cleared() returns again { identical(bare, again) }
+  }
+}
+
+// A best delivery is neither lost, nor replaced by one that leaves more squares bare.
+spec fn keeps_best(was: Position?, now: Position?) -> Bool {
+  if was is some(earlier) {
+    now is some(later) and bare_squares(later.board) <= bare_squares(earlier.board)
+  }
+}
+
+spec fn bare_squares(board: Board) -> Int {
+  board.parcel.shape.squares().count(square => board.is_bare(square))
 }
 
 // This is none unless the trails solve the parcel, which damaged ones may not.
-fn delivery(trails: [List<Border>], is_helped: Bool, solution: Board) -> Position? {
-  board = retraced(trails, solution)
+fn delivery(trails: [List<Border>], is_helped: Bool, bare: Board) -> Position? {
+  board = retraced(trails, bare)
   if board.is_solved() { Position { board, is_helped } } else { none }
 }
 
@@ -187,7 +224,27 @@ pub fn Progress.record(edit self, number: Int, board: Board, brings_help: Bool =
     }
   }
 
-  // Every other parcel keeps its postmark and its trails.
+  claim if (old self).best_delivery(number, board) returns was {
+    if @best_delivery(number, board) returns now { keeps_best(was, now) }
+  }
+
+  // Trails that solve the parcel become its best delivery, unless that leaves fewer squares bare.
+  // They're kept as helped if the parcel is, unless the same trails were already there unaided.
+  claim if (old self).best_delivery(number, board) returns was {
+    if @best_delivery(number, board) returns now {
+      if not board.is_solved()
+          or (was is some(best) and bare_squares(best.board) < bare_squares(board)) {
+        identical(now, was)
+      } else {
+        was_unaided = was is some(best) and best.board.trails == board.trails and not best.is_helped
+        now is some(latest)
+          and latest.board.trails == board.trails
+          and latest.is_helped == (@is_helped(number) and not was_unaided)
+      }
+    }
+  }
+
+  // Every other parcel keeps its postmark, its trails and its best delivery.
   claim every other: Int {
     other == number or @entries.get(other) == (old @entries).get(other)
   }
@@ -218,6 +275,10 @@ pub fn Progress.start_over(edit self, number: Int, board: Board) {
   claim @mark(number)
     == if (old self).mark(number).is_earned() { (old self).mark(number) } else { Mark.waiting }
   claim @unaided(number) == (old self).unaided(number)
+  claim if (old self).best_delivery(number, board) returns some(was) {
+    if @best_delivery(number, board) returns now { identical(now, some(was)) }
+  }
+
   claim every other: Int {
     other == number or @entries.get(other) == (old @entries).get(other)
   }
