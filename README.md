@@ -12,6 +12,7 @@ joined up.
 - **A hint** lays one snail's whole trail, and takes back any that's in its way.
 - **A nudge** takes the same snail back to where it left the hint's trail, and then three squares
   along it, or home if that's nearer. It cuts only the trails that are on those squares.
+- **Put back** brings back the parcel's best delivery, once its trails have been pulled apart.
 
 There are 120 parcels, with three to eight snails. One is *delivered* when every snail is home, and
 *first class* if no square is left bare. Trails and postmarks are saved in the browser.
@@ -37,8 +38,8 @@ be finished.
 - Each name in that line has the snail's emblem beside it, in its color. A screen reader gets just the
   words.
 
-A parcel is *helped* once Hint or Nudge is used on it. Solving one that isn't earns its postmark
-*unaided*, and the postbag keeps the best of those beside the best of all.
+A parcel is *helped* once Hint or Nudge is used on it, or a helped delivery is put back. Solving one
+that isn't earns its postmark *unaided*, and the postbag keeps the best of those beside the best of all.
 
 - Only Start over clears "Helped". Undo never does, and undoing Start over brings it back. It lasts
   through a reload, a change of parcel and other tabs.
@@ -127,9 +128,22 @@ only tested.
 - While the record says that a parcel is helped, its unaided postmark doesn't change. Otherwise, solving
   it gives it the better of that postmark and its best unaided one.
 - Only starting over clears the help, and that clears the parcel's trails too. It's only tested that
-  Hint, Nudge and Undo tell the record of help, and that an earlier save's steps count as helped.
+  Hint, Nudge, Undo and Put back tell the record of help, and that an earlier save's steps count as
+  helped.
 - Recorded trails come back exactly, on the same parcel, and the record reads back from its JSON. That
   a number keeps its parcel is only tested.
+
+**The best delivery.** That Put back lays the trails which the record gives, when it's offered, and that
+Undo takes it back are only tested.
+
+- Recording trails that solve a parcel makes exactly those trails its best delivery, unless the one that
+  it has leaves fewer squares bare. Recording any others leaves it as it was.
+- Neither recording a move nor starting over loses a best delivery, on that parcel or another, or
+  replaces it with one that leaves more squares bare.
+- A best delivery always solves its parcel. It's kept as helped just when the parcel was, unless the
+  same trails were already the best delivery, unaided.
+- In an earlier save, a parcel's trails are its best delivery if they solve it, and otherwise it has
+  none. That's only tested for a parcel that was started over, which has no trails in the save.
 
 ### Checked on every call
 
@@ -154,14 +168,15 @@ On all 120 parcels:
 On a few parcels, in Chromium:
 
 - The pointer, the keys, Undo, and loading saves from earlier versions of the page.
-- Warnings, in the middle of a drag too, and help that's shared with another tab or can't be saved.
+- Warnings and their emblems. Warnings are tried in the middle of a drag too.
+- Help and best deliveries that are shared with another tab, or can't be saved.
 - Every button fits a phone that's 360 pixels wide.
 - A press picks the snail whose shell is painted there, even in a crowd or round a corner.
 - What's drawn, by reading pixels back from the canvas. That includes the string that's in clear view
   on two sides of four parcels, and the dots of one arc.
 
 No test listens to the sound, or times a drag. Timed by hand in desktop Chromium, a step on the largest
-parcel takes about 5 ms, of which the warnings take 2.
+parcel takes about 3 ms, or 7 when all 120 parcels have a best delivery to save. Put back takes 6 to 12.
 
 ## Choices where the brief is silent
 
@@ -177,13 +192,16 @@ parcel takes about 5 ms, of which the warnings take 2.
   way. A drag is saved only when it ends.
 - A value in a save that can't be read, as another version might write, costs just the postmark or the
   trail that it's in. The page doesn't mention it, and keeps the old text under "progress.replaced".
-  If it's the value that says whether a parcel was helped, that parcel counts as helped.
+  If it's the value that says whether a parcel or a delivery was helped, that counts as helped. A best
+  delivery that has lost a trail isn't offered.
 - Putting back a delivery that was helped brings "Helped" back, or Start over and Put back would turn
   any hinted solution into an unaided one. Putting back one that wasn't is no help, and clears none.
 - A best delivery that was made unaided stays so if the very same trails come again with help, as they
   can by Undo or Put back.
 - Trails count as a delivery when their move ends, as they do for a postmark. So a drag that reaches the
   last stamp and backs off again delivers nothing.
+- If a tab has missed another's save, Put back reads that first. It lays the newest best delivery, and
+  Undo then gives the other tab's trails.
 - A parcel comes from its number alone. A change to making/, or to the order of a shape's squares, may
   change the parcels, and a test then fails. Saved trails would stop at the first step that no longer
   fits.
