@@ -68,10 +68,13 @@ under "progress.replaced".
 
 ### Proved
 
-The proofs say nothing about a call that panics, as one would for coordinates too large for an Int.
-They stop at the page's handlers, so it's only tested that a drag, a key or a button makes the right
-call, and that each move is then saved. They ask the same code as the game does whether an edge has
-taut string, and it's only tested that its answer is right.
+The proofs are about the game's rules and what goes into a save. They don't cover a step that stops with
+an internal error, and these are only tested:
+
+- That a drag, a tap, a key or a button makes the right move, and that the page shows the result.
+- That each move reaches the browser's storage, and lasts through a reload and other tabs.
+- Reading a save that's damaged, or was written by an earlier page.
+- Which edges have taut string. The proofs take the game's own word for that.
 
 **The paper.**
 
@@ -89,7 +92,7 @@ taut string, and it's only tested that its answer is right.
 - A parcel counts as solved just when every trail ends on its own stamp.
 - The count of bare squares is the number that have neither a trail nor the address.
 
-**Leading a snail.**
+**Leading a snail,** which is asking it to go to a square, by a drag, a tap or an arrow key.
 
 - A lead that's refused changes nothing, and no lead changes another snail's trail.
 - Any other lead takes the trail back to the square that was asked for, or adds one to three steps
@@ -99,14 +102,13 @@ taut string, and it's only tested that its answer is right.
   on the trail itself isn't a lead, and takes the snail back to any square of it.
 - Which longer leads are taken, and the reason that's given for a refusal, are only tested.
 
-**Warnings.** That the list and the line show these answers, and which snail the line speaks of, are
-only tested.
+**Warnings.** Which snail the line speaks of, if several are cut off, is only tested.
 
 - A snail is found to be cut off just when it isn't home and no run of allowed steps takes it there.
 - A trail that's named would open a way if it alone were rubbed out. One is named whenever there is
   one, in the order of preference above.
 
-**Hints and nudges,** given the same parcel's solution.
+**Hints and nudges.** Both follow the solution that the parcel was made from.
 
 - Both pick a snail whose trail isn't the solution's, whenever there is one. Which of them they pick
   is only tested.
@@ -118,32 +120,33 @@ only tested.
 - Enough nudges take any position to first class. Each leaves fewer of the solution's squares to lay,
   and when there's no snail left to pick, the parcel is solved with no square bare.
 
-**Saving.** The browser's storage, sharing it between tabs, and reading a damaged save are only tested.
+**Postmarks and saved trails.**
 
-- A board earns first class just when it's solved with no square bare, and delivered just when it's
-  solved with some bare.
-- Recording a move gives the parcel the better of that postmark and the one that it had earned. It
-  leaves every other parcel's postmark and trails alone. No method of the record lowers an earned
-  postmark, unaided or not.
-- While the record says that a parcel is helped, its unaided postmark doesn't change. Otherwise, solving
-  it gives it the better of that postmark and its best unaided one.
-- Only starting over clears the help, and that clears the parcel's trails too. It's only tested that
-  Hint, Nudge, Undo and Put back tell the record of help, and that an earlier save's steps count as
-  helped.
-- Recorded trails come back exactly, on the same parcel, and the record reads back from its JSON. That
-  a number keeps its parcel is only tested.
+- Trails earn first class just when they solve the parcel with no square bare, and delivered just when
+  they solve it with some bare.
+- Saving a move gives the parcel the better of that postmark and the one that it had earned, and leaves
+  every other parcel alone.
+- No move, Start over or change of parcel lowers an earned postmark, unaided or not.
+- While a parcel is marked as helped, its unaided postmark doesn't change. Otherwise, solving it gives it
+  the better of the new postmark and its best unaided one.
+- Only Start over clears that mark, and it clears the parcel's trails too. It's only tested that Hint,
+  Nudge, Undo and Put back set the mark when they should.
+- A save reads back as it was written, and gives exactly the same trails on the same parcel. That a
+  parcel's number always gives the same parcel is only tested.
 
-**The best delivery.** That Put back lays the trails which the record gives, when it's offered, and that
-Undo takes it back are only tested.
+**The best delivery.** What's kept is proved. When Put back is offered, that it lays those trails, and
+that Undo takes it back are only tested.
 
-- Recording trails that solve a parcel makes exactly those trails its best delivery, unless the one that
-  it has leaves fewer squares bare. Recording any others leaves it as it was.
-- Neither recording a move nor starting over loses a best delivery, on that parcel or another, or
-  replaces it with one that leaves more squares bare.
-- A best delivery always solves its parcel. It's kept as helped just when the parcel was, unless the
-  same trails were already the best delivery, unaided.
+- Saving trails that solve a parcel makes exactly those trails its best delivery, unless the one that it
+  has leaves fewer squares bare. Saving any others leaves it as it was.
+- Neither a move nor Start over loses a best delivery, on that parcel or another, or replaces it with one
+  that leaves more squares bare. An older tab still can lose it, as "Limits" says.
+- A best delivery always solves its parcel.
+- A new best delivery counts as helped just when the parcel is, unless the same trails were already the
+  best delivery, unaided.
 - In an earlier save, a parcel's trails are its best delivery if they solve it, and otherwise it has
-  none. That's only tested for a parcel that was started over, which has no trails in the save.
+  none. It's only tested that a parcel which was started over has none, and whether an earlier save's
+  steps and deliveries count as helped.
 
 ### Checked on every call
 
