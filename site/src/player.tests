@@ -17,9 +17,24 @@ import ./village { Character, character }
 
 pub data Player { tab: BrowserTab, solution: Board, lens: Lens }
 
+pub type Pointer = mouse | finger
+
 pub fn Player.new(number: ParcelNumber = 1) -> Player {
   tab = open_blank_tab()
   if number > 1 { tab.store(:local, "progress", "\{\"current\":{number}}") }
+  Player.arrive(tab, number)
+}
+
+// This begins on the first parcel, in a window of this size.
+pub fn Player.with_save(save: Str?, width: Int, height: Int, pointer: Pointer) -> Player {
+  tab = open_blank_tab()
+  tab.store(:local, "progress", save)
+  tab.resize(width, height)
+  if pointer == :finger { tab.add_touch_screen() }
+  Player.arrive(tab, 1)
+}
+
+fn Player.arrive(tab: BrowserTab, number: ParcelNumber) -> Player {
   tab.visit("/")
   tab.set_frame_rate(5)
   wait(400ms)
@@ -56,6 +71,26 @@ pub fn Player.tap_at(self, point: Point) {
   @tab.point_at(css("canvas"), point.x, point.y)
   @tab.pointer_down()
   @tab.pointer_up()
+}
+
+// Clicks or taps whatever is at this spot of the window.
+pub fn Player.press_at(self, pointer: Pointer, spot: Point, held_for: Duration = 0ms) {
+  frame = css(if @tab.count(css("dialog")) > 0 { "dialog" } else { "html" })
+  corner = @tab.bounding_box(frame)
+  (x, y) = (spot.x - corner.x, spot.y - corner.y)
+  match pointer {
+    :mouse => {
+      @tab.point_at(frame, x, y)
+      @tab.pointer_down()
+      wait(held_for)
+      @tab.pointer_up()
+    }
+    :finger => {
+      @tab.finger_down(frame, x, y)
+      wait(held_for)
+      @tab.finger_up()
+    }
+  }
 }
 
 pub fn Player.point_at(self, square: Square) {
