@@ -24,6 +24,15 @@ The page is written in Stet, whose pages are experimental, and has been tried on
     stet test --thorough --scripts  # needs Chromium
     stet release                    # writes the site to site/dist
 
+## Clicks and taps
+
+For half a second after a click or tap opens a parcel or closes a dialog, another at about the same spot
+does nothing. So a double click in the postbag only picks a parcel.
+
+- The half second begins once the parcel has opened, and the same spot is anywhere within 40 pixels. A
+  press that begins then is ignored whole, even if it's held or dragged.
+- Quick presses on a button that stays put, such as Undo or Nudge, count each time, and so do the keys.
+
 ## Warnings and help
 
 A snail is *cut off* when it isn't home, and no run of allowed steps takes it to its stamp, with every
@@ -221,7 +230,7 @@ It's all in site/src. The five folders have no vars or views.
 | scene/ | Where things are in space, and the camera |
 | painting/ | Drawing on the 2D canvas |
 | play, progress | The game's state, and what's saved of it |
-| hand, commands | The pointer, and the keys and buttons |
+| hand, commands, presses | The pointer, the keys and buttons, and dropping a stray press |
 | motion, sound | What moves, and what's heard |
 | app, stage, panel, toolbar, postbag, help | The views |
 | village, words | The cast, and what the page says |

@@ -4,26 +4,35 @@ import time
 from chromium import open_tab
 
 
-def tap_over_hint(tab, moment):
-    """The tap carries its own time, so a busy machine can't make it late."""
-    time.sleep(max(moment - time.time(), 0))
-    tab.call("() => { window.lifted = new Promise(done => addEventListener('touchend', done)) }")
+def tap_over_hint(tab):
     for kind, points in [("touchStart", [{"x": 305, "y": 585}]), ("touchEnd", [])]:
-        tab.send("Input.dispatchTouchEvent", type=kind, touchPoints=points, timestamp=moment)
-    tab.call("async () => { await lifted; await new Promise(requestAnimationFrame) }")
+        tab.send("Input.dispatchTouchEvent", type=kind, touchPoints=points)
+    tab.call("() => new Promise(requestAnimationFrame)")
+
+
+def double_tap(tab):
+    """Returns how many milliseconds passed from the parcel's opening to the second tap."""
+    tab.load()
+    tab.press("Postbag")
+    tab.call("""() => {
+        const next = name => new Promise(done => addEventListener(name, () => done(performance.now())))
+        window.opened = next('click')
+        window.gap = opened.then(async start => await next('touchstart') - start)
+    }""")
+    tab.send("Emulation.setCPUThrottlingRate", rate=3)
+    tap_over_hint(tab)
+    tab.call("() => opened")
+    tab.send("Emulation.setCPUThrottlingRate", rate=1)
+    tap_over_hint(tab)
+    return tab.call("() => gap")
 
 
 with open_tab() as tab:
     tab.send("Emulation.setTouchEmulationEnabled", enabled=True)
     tab.resize(390, 750)
-    tab.load()
-    tab.press("Postbag")
-    tab.call("() => { window.opened = new Promise(done => addEventListener('click', () => done(Date.now()))) }")
-    tab.send("Emulation.setCPUThrottlingRate", rate=3)
-    tap_over_hint(tab, time.time())
-    opened = tab.call("() => opened") / 1000
-    tab.send("Emulation.setCPUThrottlingRate", rate=1)
-    for delay, tally in [(0.25, ["0 of 6", "108"]), (1.25, ["1 of 6", "97"])]:
-        tap_over_hint(tab, opened + delay)
+    assert any(double_tap(tab) < 400 for _ in range(10)), "This machine is too busy to tap twice in time."
+    for tally in [["0 of 6", "108"], ["1 of 6", "97"]]:
+        time.sleep(1)
         shown = tab.texts(".tally dd")
-        assert shown == tally, f"A tap {delay} s after parcel 8 opened left {shown}, and not {tally}."
+        assert shown == tally, f"Parcel 8 shows {shown}, and not {tally}."
+        tap_over_hint(tab)

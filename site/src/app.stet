@@ -6,6 +6,7 @@ import ./help { Help }
 import ./panel { Panel }
 import ./play
 import ./postbag { Postbag }
+import ./presses
 import ./sound
 import ./stage { Stage }
 import ./toolbar { Toolbar }
@@ -29,9 +30,16 @@ live caption: List<Phrase> = if play.is_unwrapped {
   }
 }
 
+fn close_dialog() {
+  @shows_postbag = false
+  @shows_help = false
+  presses.pause_here()
+}
+
 view Page() {
   <main
     class="game light"
+    on.mount={presses.watch()}
     on.keydown={if @keyboard.press(event, commands.all) is some(deed) { commands.run(deed) }}
   >
     <header>
@@ -54,8 +62,8 @@ view Page() {
       <p class="remark" role="status"><Caption/></p>
       <Toolbar/>
     </div>
-    if @shows_postbag { <Postbag on.close={@shows_postbag = false}/> }
-    if @shows_help { <Help on.close={@shows_help = false}/> }
+    if @shows_postbag { <Postbag on.close={close_dialog()}/> }
+    if @shows_help { <Help on.close={close_dialog()}/> }
   </main>
 }
 

@@ -4,6 +4,7 @@ import ./hand
 import ./making/recipes { ParcelNumber }
 import ./motion
 import ./play
+import ./presses
 import ./scene/sight { Arrow }
 
 pub type Deed =
@@ -84,6 +85,7 @@ pub fn open(number: ParcelNumber) {
   hand.let_go()
   play.open(number)
   motion.bring_in_parcel()
+  presses.pause_here()
 }
 
 fn call(snail: Int) {
