@@ -193,3 +193,19 @@ test "wherever a snail's shell shows, a press picks that snail and changes no tr
 
   expect presses >= 10
 }
+
+const basil_still_to_go =
+  `{"entries":[[1,{"trails":[[2,2,3,3,3,3],[0,1,1,0,1,1,2,3],[]],"is_helped":false}]]}`
+
+fn expect_unwrapped(player: Player) {
+  expect player.tally() == ["3 of 3", "37"] and player.tab.is_visible("Next parcel")
+  expect player.receipt() == ["Delivered", "Unaided"]
+}
+
+test "the tap that solves a parcel doesn't also press Wrap it up, which appears under it" {
+  player = Player.with_save(basil_still_to_go, 360, 560, :finger)
+  player.press_at(:finger, vec2(155.0, 292.0), held_for: 80ms)
+  expect_unwrapped(player)
+  player.tab.tap("Wrap it up")
+  expect player.receipt() == [] and player.tab.is_visible("Unwrap")
+}
