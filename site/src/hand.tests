@@ -1,7 +1,8 @@
 import random
 import test_tabs { css, wait }
 import ./player {
-  Player, basil_start, bertie_start, bertie_way, blue, brown, green, poppy_start, poppy_way, red,
+  Player, basil_stamp, basil_start, bertie_start, bertie_way, blue, brown, green, poppy_start,
+  poppy_way, red,
 }
 import ./rules/board { Board }
 import ./rules/samples { muddled, square }
@@ -208,4 +209,24 @@ test "the tap that solves a parcel doesn't also press Wrap it up, which appears 
   expect_unwrapped(player)
   player.tab.tap("Wrap it up")
   expect player.receipt() == [] and player.tab.is_visible("Unwrap")
+}
+
+// A press on anything else, even something that isn't a button, would take the focus from Next
+// parcel.
+test "on any screen, a tap anywhere on the last stamp unwraps the parcel and presses nothing else" {
+  set_time_limit(3m)
+  (width, height) = each((320, 568), (375, 553), (360, 640), (640, 360), (820, 1100))
+  player = Player.with_save(basil_still_to_go, width, height, :finger)
+  canvas = player.tab.bounding_box(css("canvas"))
+  var rng = random.new(width)
+  for way in compass {
+    spot = way * 0.4 + vec2(way.y, way.x) * (0.8 * rng.float() - 0.4)
+    point = player.lens.project(Pose.of(basil_stamp).at(spot)) + vec2(canvas.x, canvas.y)
+    player.press_at(:finger, point, held_for: Duration.from_ms(rng.below(200)))
+    expect_unwrapped(player)
+    expect player.tab.is_focused("Next parcel")
+    player.tab.store(:local, "progress", basil_still_to_go)
+    player.tab.reload()
+    wait(400ms)
+  }
 }
