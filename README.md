@@ -32,6 +32,7 @@ does nothing. So a double click in the postbag only picks a parcel.
 - The half second begins once the parcel has opened, and the same spot is anywhere within 40 pixels. A
   press that begins then is ignored whole, even if it's held or dragged.
 - Quick presses on a button that stays put, such as Undo or Nudge, count each time, and so do the keys.
+- One click or tap does one thing, and never also presses what appears under it.
 
 ## Warnings and help
 

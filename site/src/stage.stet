@@ -11,6 +11,8 @@ import ./scene/pose { Point }
 // movement is over at once.
 const time_to_settle = 10.0
 
+// A tap has been dealt with by the time that its touch ends. Unless that's prevented, the browser
+// goes on to click whatever is then at the spot, and solving a parcel can put a button there.
 pub view Stage() {
   <canvas
     role="img"
@@ -20,6 +22,7 @@ pub view Stage() {
     on.pointermove={hand.move(event)}
     on.pointerup={hand.lift(event)}
     on.pointercancel={hand.cancel(event)}
+    on.touchend={event.prevent_default()}
     on.contextmenu={event.prevent_default()}
     on.wheel.prevent={motion.zoom_by(gestures.wheel(event, always_zooms: true).scale)}
   ></canvas>
