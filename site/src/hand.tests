@@ -1,8 +1,8 @@
 import random
 import test_tabs { css, wait }
 import ./player {
-  Player, basil_stamp, basil_start, bertie_start, bertie_way, blue, brown, green, poppy_start,
-  poppy_way, red,
+  Player, basil_stamp, basil_start, basil_still_to_go, bertie_start, bertie_way, blue, brown, green,
+  poppy_start, poppy_way, red,
 }
 import ./rules/board { Board }
 import ./rules/samples { muddled, square }
@@ -194,9 +194,6 @@ test "wherever a snail's shell shows, a press picks that snail and changes no tr
 
   expect presses >= 10
 }
-
-const basil_still_to_go =
-  `{"entries":[[1,{"trails":[[2,2,3,3,3,3],[0,1,1,0,1,1,2,3],[]],"is_helped":false}]]}`
 
 fn expect_unwrapped(player: Player) {
   expect player.tally() == ["3 of 3", "37"] and player.tab.is_visible("Next parcel")

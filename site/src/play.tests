@@ -1,7 +1,8 @@
 import json
 import test_tabs { css, wait }
 import ./player {
-  Player, basil_way, bertie_way, expect_eight_buttons_fit, green_leaf, poppy_way, red_heart,
+  Player, basil_still_to_go, basil_way, bertie_way, expect_eight_buttons_fit, green_leaf, poppy_way,
+  red_heart,
 }
 import ./rules/board { Board }
 import ./rules/samples { basil, bertie, poppy, squares, walked }
@@ -355,4 +356,19 @@ test "Put back works even when nothing can be saved" {
   hint_to_first_class(player)
   press_all(player, ["Wrap it up", "Start over", "Put back"])
   expect player.tally() == ["3 of 3", "0"] and player.is_helped()
+}
+
+test "Undo reaches back past 200 steps, to the trails from before Start over" {
+  set_time_limit(3m)
+  var player = Player.with_save(basil_still_to_go, 1280, 800, :mouse)
+  player.tab.click("Start over")
+  player.choose(poppy)
+  for _ in 0..100 {
+    for key in ["left", "right"] { player.tab.press(key) }
+  }
+
+  for _ in 0..200 { player.tab.press("ctrl+z") }
+  expect player.tally() == ["0 of 3", "53"] and player.tab.is_enabled("Undo")
+  player.tab.click("Undo")
+  expect player.tally() == ["2 of 3", "39"] and player.roster() == ["home", "home", "waiting"]
 }

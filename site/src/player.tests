@@ -249,6 +249,10 @@ pub const bertie_way = [
   square(2, 0, 0, :right),
 ]
 
+// In this save, Poppy and Bertie are home, with 39 squares bare.
+pub const basil_still_to_go =
+  `{"entries":[[1,{"trails":[[2,2,3,3,3,3],[0,1,1,0,1,1,2,3],[]],"is_helped":false}]]}`
+
 // Holds Bertie at the bottom edge until the parcel has turned, and goes on to his stamp. That takes
 // 8 steps, to go with Poppy's 6 and Basil's 2.
 pub fn Player.solve_first_parcel(edit self) {
