@@ -70,6 +70,8 @@ fewer squares bare. So the later one wins a tie.
 
 ## Limits
 
+Undo reaches the last 2,000 moves. A drag is one move, and so is each arrow.
+
 A tab that's still running an older page drops what that page doesn't know of when it saves. That's the
 best deliveries, and for a page that's older still, help and unaided postmarks. It keeps the old text
 under "progress.replaced".
@@ -200,9 +202,9 @@ parcel takes about 3 ms, or 7 when all 120 parcels have a best delivery to save.
 - The wrapping is torn between the trails, so that each lies in one line. A trail that would overlap
   itself is torn too, as one is on 55 parcels, and a dotted arc joins its ends. Now and then the paper
   comes off in more than one piece.
-- Undo has no Redo. It lasts until the page is reloaded, another parcel is opened, or another tab
-  changes this one's trails. In that last case, the other tab's trails also replace a move that's under
-  way. A drag is saved only when it ends.
+- Undo has no Redo. Its 2,000 moves last until the page is reloaded, another parcel is opened, or another
+  tab changes this one's trails. In that last case, the other tab's trails also replace a move that's
+  under way. A drag is saved only when it ends.
 - A value in a save that can't be read, as another version might write, costs just the postmark or the
   trail that it's in. The page doesn't mention it, and keeps the old text under "progress.replaced".
   If it's the value that says whether a parcel or a delivery was helped, that counts as helped. A best

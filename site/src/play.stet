@@ -39,7 +39,7 @@ pub var is_unwrapped = false
 
 // A move is all that's done in one drag, or by one key or button, and Undo takes it back whole.
 var before_move: Board? = none
-var history = undo.History<Position>.new(max_steps: 200)
+var history = undo.History<Position>.new(max_steps: 2000)
 
 pub live head = @board.head(@chosen)
 pub live home_count = @board.home_count()
