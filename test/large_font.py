@@ -1,5 +1,6 @@
 #!/usr/bin/env python3
 """Every button shows whole and in its own place, whatever the size of the browser's font."""
+import random
 from chromium import open_tab
 
 SHORT_DELIVERY = '{"entries":[[1,{"trails":[[2,2,3,3,3,3],[0,1,1,0,1,1,2,3],[2,2]],"is_helped":false}]]}'
@@ -54,11 +55,47 @@ def faults_at(tab, sizes):
     return found
 
 
-with open_tab() as tab:
-    tab.send("Emulation.setEmulatedMedia", features=[{"name": "prefers-reduced-motion", "value": "reduce"}])
+LAPTOPS_AND_PHONES = [
+    (1280, 720), (1366, 768), (1536, 864), (1920, 1080), (1024, 600), (768, 1024),
+    (390, 800), (360, 640), (360, 560), (844, 390), (640, 360), (568, 320),
+]
+rng = random.Random(1)
+
+
+def sizes():
+    """Small windows are drawn most often, since that's where the layouts change."""
+    drawn = []
+    for _ in range(40):
+        widest, tallest = rng.choice([600, 1000, 1920]), rng.choice([700, 1200])
+        drawn.append((rng.randint(16, 24), rng.randint(360, widest), rng.randint(360, tallest)))
+    return [(font, *window) for font in [16, 20, 24] for window in LAPTOPS_AND_PHONES] + drawn
+
+
+def screens(tab):
+    """Brings up the fullest screen of each kind in turn."""
     tab.load(SHORT_DELIVERY)
+    tab.press("Unwrap")
+    yield "An unaided receipt"
+    tab.press("Wrap it up")
     tab.press("Start over")
     assert len(tab.texts(".tool")) == 8
-    windows = [(1280, 720), (1366, 768), (1536, 864), (390, 800)]
-    found = faults_at(tab, [(font, *window) for font in [24, 20] for window in windows])
-    assert not found, "\n" + "\n".join(found)
+    yield "Eight buttons"
+    tab.press("How to play")
+    yield "How to play"
+
+    tab.load('{"current":119,"entries":[[118,{"mark":"first_class","unaided":"delivered"}]]}')
+    for _ in range(8):
+        tab.press("Hint")
+    yield "A helped receipt"
+    for label in ["Wrap it up", "Start over", "Nudge", "Soot"]:
+        tab.press(label)
+    assert len(tab.texts(".tool")) == len(tab.texts(".snail")) == 8
+    yield "Eight snails"
+    tab.press("Postbag")
+    yield "The postbag"
+
+
+with open_tab() as tab:
+    tab.send("Emulation.setEmulatedMedia", features=[{"name": "prefers-reduced-motion", "value": "reduce"}])
+    found = [f"{screen}: {fault}" for screen in screens(tab) for fault in faults_at(tab, sizes())]
+    assert not found, "\n".join([f"{len(found)} layouts have faults."] + found)
