@@ -34,6 +34,15 @@ does nothing. So a double click in the postbag only picks a parcel.
 - Quick presses on a button that stays put, such as Undo or Nudge, count each time, and so do the keys.
 - One click or tap does one thing, and never also presses what appears under it.
 
+## Larger fonts and high contrast
+
+With a browser font of 16 to 24 pixels, in a window 360 to 1920 wide, every button shows whole and in its
+own place, without sideways scrolling. A dialog may have to be scrolled down.
+
+- The buttons under the parcel take two rows when one won't hold them.
+- On a phone, the title, the docket and the line under the parcel grow only as far as leaves room for the
+  parcel. In a window that's low for its font, the list has stamps without names, as on a phone.
+
 ## Warnings and help
 
 A snail is *cut off* when it isn't home, and no run of allowed steps takes it to its stamp, with every

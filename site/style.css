@@ -18,6 +18,8 @@ h2, h3 { font-family: var(--font-heading) }
 /* The frame */
 
 .game {
+  --remark-size: 1.15rem;
+
   display: grid;
   grid-template: "header header" auto "panel stage" minmax(0, 1fr) / 18rem minmax(0, 1fr);
   height: 100dvh;
@@ -52,6 +54,7 @@ h1 {
 
 .stage {
   grid-area: stage;
+  container: stage / inline-size;
   display: grid;
   grid-template: minmax(0, 1fr) auto auto / minmax(0, 1fr);
   background: radial-gradient(ellipse at 50% 38%, #44857a, #265a54 55%, #173d3b);
@@ -69,7 +72,7 @@ canvas:active { cursor: grabbing }
   height: 2.6em;
   margin: 0;
   padding: 0 0.75rem;
-  font: italic 1.15rem / 1.2 var(--font-heading);
+  font: italic min(var(--remark-size), 4.7cqi) / 1.2 var(--font-heading);
   text-align: center;
 }
 
@@ -133,7 +136,17 @@ canvas:active { cursor: grabbing }
   text-transform: none;
 }
 
-.roster { display: grid; gap: 2px; margin: 0 -0.5rem; padding: 0; list-style: none }
+/* The rows get lower if that's what it takes to show every snail. */
+.roster {
+  display: grid;
+  grid-auto-rows: minmax(0, 3.2rem);
+  flex: none;
+  gap: 2px;
+  max-height: calc(100dvh - 7.25rem - var(--control-height));
+  margin: 0 -0.5rem;
+  padding: 0;
+  list-style: none;
+}
 
 .snail {
   position: relative;
@@ -141,10 +154,11 @@ canvas:active { cursor: grabbing }
   align-items: center;
   gap: 0.7rem;
   width: 100%;
+  height: 100%;
   padding: 0.3rem 0.75rem 0.3rem 0.5rem;
   border-radius: 0.6rem;
 
-  > svg { flex: none; width: 2.6rem; height: 2.6rem; filter: drop-shadow(0 1px 1px #6b4a2280) }
+  > svg { flex: none; width: 2.6rem; height: 100%; filter: drop-shadow(0 1px 1px #6b4a2280) }
   b { font: 600 1.15rem var(--font-heading) }
   small { margin-left: auto; color: var(--faded-ink) }
   &:hover { background: #fbf5e690 }
@@ -248,6 +262,9 @@ dialog h2 { margin: 0 auto 0 0; font-size: 1.5rem }
   li { margin-block: 0.5rem }
 }
 
+/* The look pulls a heading's button toward the edge, which would put it under the next one. */
+.postbag h2 + button { margin-inline-end: -0.5rem }
+
 .postbag ol {
   display: grid;
   grid-template-columns: repeat(auto-fill, minmax(8.5rem, 1fr));
@@ -275,9 +292,9 @@ dialog h2 { margin: 0 auto 0 0; font-size: 1.5rem }
   &[aria-current=true] { box-shadow: 0 0 0 2px #b99c6a }
 }
 
-/* Small windows */
+/* Small windows. A larger font needs more room, so most of these limits grow with it. */
 
-@media (max-width: 1200px) {
+@container stage (max-width: 57rem) {
   .tools { gap: 0.2rem; padding: 0 0.25rem 0.5rem }
 
   /* There's room for a label of two lines, so one that wraps doesn't resize the canvas. */
@@ -299,44 +316,82 @@ dialog h2 { margin: 0 auto 0 0; font-size: 1.5rem }
   .tool svg { width: 1.1rem; height: 1.1rem }
 }
 
-@media (max-width: 1040px) {
-  .remark { height: 3.1em; font-size: 0.98rem }
+@media (max-width: 65em) {
+  .game { --remark-size: 0.98rem }
+  .remark { height: 3.1em }
 }
 
+/* On a phone, `--unit` is as much of a larger font as leaves room for the parcel. */
 @media (max-width: 820px) and (orientation: portrait) {
-  .game { grid-template: "header" auto "stage" minmax(0, 1fr) "panel" auto / minmax(0, 1fr) }
-  .game > header { gap: 0; padding-inline: 0.75rem 0.25rem }
-  .game > header button { padding-inline: 0.6rem }
-  h1 { font-size: clamp(1rem, 5.2vw, 1.5rem) }
+  .game {
+    --unit: min(1rem, max(16px, 3vh));
+    --remark-size: calc(0.98 * var(--unit));
 
-  .panel { display: grid; grid-template-columns: 1fr auto; gap: 0.5rem; padding: 0.6rem 0.75rem }
-  .tally { grid-area: 1 / 2; gap: 0.75rem; padding: 0; border: 0; text-align: right }
+    grid-template: "header" auto "stage" minmax(0, 1fr) "panel" auto / minmax(0, 1fr);
+  }
+
+  .game > header { gap: 0; padding-inline: 12px 4px }
+  .game > header button { padding-inline: 9.6px }
+  h1 { font-size: min(5.2vw, 1.5rem) }
+
+  .panel { display: grid; grid-template-columns: 1fr auto; gap: 8px; padding: 9.6px 12px }
+  .tally { grid-area: 1 / 2; gap: 12px; padding: 0; border: 0; text-align: right }
+
+  /* These share a row. If "Helped" wrapped, the first nudge would move its own button. */
+  .panel hgroup, .tally { --unit: min(1rem, max(16px, 4.4vw)) }
 }
 
-@media (max-width: 820px) and (orientation: portrait), (max-height: 520px) {
-  .panel h2, .tally dd { font-size: 1.1rem; line-height: 1.3 }
-  .panel hgroup p, .tally dt { font-size: 0.6rem; letter-spacing: 0.04em }
+@media (orientation: landscape) and ((max-height: max(520px, 26em)) or (max-width: 36em)) {
+  .game {
+    --unit: min(1rem, max(16px, min(2.8vw, 5vh)));
+    --remark-size: calc(0.85 * var(--unit));
 
-  .roster { grid-column: 1 / -1; display: flex; justify-content: center }
-  .roster li { flex: 0 1 3.2rem; min-width: 0 }
-  .snail { padding: 0.2rem }
+    grid-template: "header stage" auto "panel stage" minmax(0, 1fr) / min(17 * var(--unit), 55%) minmax(0, 1fr);
+  }
+
+  .game > header { gap: 0; padding-inline: 12px 0 }
+  .game > header :is(h1 svg, span) { display: none }
+  .game > header button { padding-inline: 8px }
+  h1 { font-size: var(--unit); white-space: normal }
+  .panel { gap: 8px; padding: 12px }
+  .remark { height: 2.4em }
+}
+
+@media (max-width: 820px) and (orientation: portrait),
+  (orientation: landscape) and ((max-height: max(520px, 26em)) or (max-width: 36em)) {
+  .game > header button, .receipt button {
+    min-height: min(var(--control-height), 2.75 * var(--unit));
+    font-size: min(1em, var(--unit));
+  }
+
+  .panel h2, .tally dd { font-size: calc(1.1 * var(--unit)); line-height: 1.3 }
+  .panel hgroup p, .tally dt { font-size: calc(0.6 * var(--unit)); letter-spacing: 0.04em }
+  .helped { font-size: 1.2em }
+
+  .roster { grid-column: 1 / -1; display: flex; justify-content: center; max-height: none; margin-inline: -8px }
+  .roster li { flex: 0 1 calc(3.2 * var(--unit)); min-width: 0 }
+  .snail { padding: 3.2px }
   .snail > svg { width: 100%; height: auto }
   .snail :is(b, small) { display: none }
   .sign { left: auto; right: 0 }
 
-  .receipt { grid-column: 1 / -1; gap: 0.5rem 0.75rem; padding: 0.6rem 0.75rem }
-  .receipt q { grid-area: 1 / 2; font-size: 1rem }
-  .receipt button { grid-column: 2; padding-inline: 0.25rem }
-  .gift { justify-self: center; font-size: 2.6rem }
-  .postmark { font-size: 0.7rem }
+  .receipt { grid-column: 1 / -1; gap: 8px 12px; padding: 9.6px 12px }
+  .receipt q { grid-area: 1 / 2; font-size: var(--unit) }
+  .receipt button { grid-column: 2; padding-inline: 4px }
+  .gift { justify-self: center; font-size: calc(2.6 * var(--unit)) }
+  .postmark { font-size: calc(0.7 * var(--unit)) }
 }
 
-@media (max-height: 520px) and (orientation: landscape) {
-  .game { grid-template: "header stage" auto "panel stage" minmax(0, 1fr) / 17rem minmax(0, 1fr) }
-  .game > header { gap: 0; padding-inline: 0.75rem 0 }
-  .game > header :is(h1 svg, span) { display: none }
-  .game > header button { padding-inline: 0.5rem }
-  h1 { font-size: 1rem }
-  .panel { gap: 0.5rem; padding: 0.75rem }
-  .remark { height: 2.4em; font-size: 0.85rem }
+/* This is smaller than any phone. The docket scrolls, so its button comes before the thanks. */
+@media (max-width: 540px) and (max-height: 500px) {
+  .receipt button { grid-area: 1 / 1 / 2 / -1 }
+  .receipt q { grid-area: 3 / 1 / 4 / -1 }
+  @media (orientation: portrait) { .panel { max-height: 40dvh } }
+}
+
+/* Eight buttons no longer fit in a row. Seven take two rows as well, so the canvas keeps its size. */
+@container stage (max-width: 18rem) {
+  .tools { flex-wrap: wrap }
+  .tool { flex: 0 1 calc(25% - 0.2rem); height: 2.5rem; font-size: min(0.68rem, 4.8cqi); white-space: nowrap }
+  .remark { height: 3.7em; font-size: min(var(--remark-size), 6cqi) }
 }

@@ -38,8 +38,11 @@ FAULTS = """() => {
 
     const [line, tools] = [document.querySelector('.remark > span'), document.querySelector('.tools')]
     if (box(line).bottom > box(tools).top + 1) faults.push('the line under the parcel runs into the buttons')
+    const helped = document.querySelector('.helped')
+    if (helped && box(helped).top > box(helped.parentElement).top + box(helped).height / 2) faults.push('Helped wraps')
     const canvas = box(document.querySelector('canvas'))
-    if (Math.min(canvas.width, canvas.height) < 60) faults.push('there is no room for the parcel')
+    const is_tiny = Math.max(innerWidth, innerHeight) < 550
+    if (!is_tiny && Math.min(canvas.width, canvas.height) < 60) faults.push('there is no room for the parcel')
     return faults
 }"""
 
@@ -49,14 +52,16 @@ def faults_at(tab, sizes):
     for font, width, height in sizes:
         tab.send("Page.setFontSizes", fontSizes={"standard": font})
         tab.resize(width, height)
+        has_touch = rng.random() < 0.5  # The look gives a finger larger buttons.
+        tab.send("Emulation.setTouchEmulationEnabled", enabled=has_touch)
         assert tab.call("() => getComputedStyle(document.documentElement).fontSize") == f"{font}px"
         if faults := tab.call(FAULTS):
-            found.append(f"With a font of {font} at {width} by {height}: {', '.join(faults)}.")
+            found.append(f"With a font of {font} at {width} by {height}{', by touch' * has_touch}: {', '.join(faults)}.")
     return found
 
 
 LAPTOPS_AND_PHONES = [
-    (1280, 720), (1366, 768), (1536, 864), (1920, 1080), (1024, 600), (768, 1024),
+    (1280, 720), (1366, 768), (1536, 864), (1920, 1080), (1366, 650), (1024, 600), (768, 1024),
     (390, 800), (360, 640), (360, 560), (844, 390), (640, 360), (568, 320),
 ]
 rng = random.Random(1)
