@@ -43,6 +43,9 @@ own place, without sideways scrolling. A dialog may have to be scrolled down.
 - On a phone, the title, the docket and the line under the parcel grow only as far as leaves room for the
   parcel. In a window that's low for its font, the list has stamps without names, as on a phone.
 
+With forced colors, light or dark, every button and name can be read. The chosen snail, the open parcel's
+ticket and Sound, while it's on, have the theme's highlight.
+
 ## Warnings and help
 
 A snail is *cut off* when it isn't home, and no run of allowed steps takes it to its stamp, with every

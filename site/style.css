@@ -395,3 +395,21 @@ dialog h2 { margin: 0 auto 0 0; font-size: 1.5rem }
   .tool { flex: 0 1 calc(25% - 0.2rem); height: 2.5rem; font-size: min(0.68rem, 4.8cqi); white-space: nowrap }
   .remark { height: 3.7em; font-size: min(var(--remark-size), 6cqi) }
 }
+
+/* High contrast */
+
+@media (forced-colors: active) {
+  /* The look gives a button that's on the theme's highlight, and stops the browser from replacing its
+     colors. So none of ours may show there, whichever rule sets them. */
+  button:is([aria-pressed=true], [aria-current=true]) {
+    background: Highlight !important;
+    box-shadow: none !important;
+
+    &, b, small { color: HighlightText !important }
+  }
+
+  .snail .sign { forced-color-adjust: none; background: CanvasText; color: Canvas }
+
+  /* The theme has its own color for these. */
+  button:disabled { opacity: 1 !important }
+}
