@@ -21,7 +21,7 @@ The page is written in Stet, whose pages are experimental, and has been tried on
 
     stet run --watch                # serves it at http://127.0.0.1:8080 (needs Node 22.15 or later)
     stet prove --thorough
-    stet test --thorough --scripts  # needs Chromium
+    stet test --thorough --scripts  # needs Chromium and Python 3
     stet release                    # writes the site to site/dist
 
 ## Clicks and taps
@@ -87,6 +87,15 @@ Undo reaches the last 2,000 moves. A drag is one move, and so is each arrow.
 A tab that's still running an older page drops what that page doesn't know of when it saves. That's the
 best deliveries, and for a page that's older still, help and unaided postmarks. It keeps the old text
 under "progress.replaced".
+
+Work can also be lost in these three ways:
+
+- **A browser that's killed** loses its latest saves, which it hadn't yet written to disk.
+- **Full storage, followed by another tab's save.** What a tab couldn't save while storage was full stays
+  unsaved if another tab is first to save once there's room. The first tab goes on saying "Your changes
+  couldn't be saved", and the other's work is safe.
+- **A save that's cut short** can't be read, so the game begins afresh, without a word. The text is kept
+  under "progress.unread".
 
 ## The rules that it keeps
 
@@ -197,7 +206,12 @@ On a few parcels, in Chromium:
 - The pointer, the keys, Undo, and loading saves from earlier versions of the page.
 - Warnings and their emblems. Warnings are tried in the middle of a drag too.
 - Help and best deliveries that are shared with another tab, or can't be saved.
-- Every button fits a phone that's 360 pixels wide.
+- A second press after each way of opening a parcel or closing a dialog, by mouse and by finger, and a
+  solving tap on six screens. Touch is emulated.
+- Undo, through 2,000 moves of parcel 120.
+- Every button fits, on six screens of the game, each at about 80 sizes of font and window. That's with the
+  typefaces of one Linux machine.
+- The contrast of each button's words and icons, in Chromium's two sets of forced colors.
 - A press picks the snail whose shell is painted there, even in a crowd or round a corner.
 - What's drawn, by reading pixels back from the canvas. That includes the string that's in clear view
   on two sides of four parcels, and the dots of one arc.
@@ -235,7 +249,8 @@ parcel takes about 3 ms, or 7 when all 120 parcels have a best delivery to save.
 
 ## The code
 
-It's all in site/src. The five folders have no vars or views.
+It's all in site/src. The five folders have no vars or views. The scripts in test/ try the built site with
+what a page test lacks: a larger font, forced colors, real time and thousands of moves.
 
 | | |
 |-|-|

@@ -1,5 +1,8 @@
 # Reviews
 
+The five bugs in the two reviews of 2027-01-08 have been fixed. The owner has settled their questions, and
+all of that stays as it is.
+
 ## 2027-01-08, of 23e663d
 
 This looked where the review below didn't. It found one bug that changes saved trails, and three small
