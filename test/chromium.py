@@ -18,15 +18,20 @@ class Tab:
         self.session = self.send("Target.attachToTarget", flatten=True, **target)
         self.send("Page.enable")
 
+    def post(self, method, id=0, **params):
+        """Sends a DevTools command, without waiting for it."""
+        message = {"id": id, "method": method, "params": params, **self.session}
+        self.commands.write(json.dumps(message).encode() + b"\0")
+
     def send(self, method, until=None, **params):
         """Returns a DevTools command's result, once the event named `until` has come too."""
-        message = {"id": 1, "method": method, "params": params, **self.session}
-        self.commands.write(json.dumps(message).encode() + b"\0")
+        self.post(method, id=1, **params)
         result = None
         while result is None or until:
             reply = self.receive()
             assert "error" not in reply, f"{method}: {reply['error']}"
-            result = reply.get("result", result)
+            if reply.get("id") == 1:
+                result = reply["result"]
             if reply.get("method") == until:
                 until = None
         return result
