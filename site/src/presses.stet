@@ -18,7 +18,7 @@ var is_stray = false
 // These listeners hear each press before any handler on the page does.
 pub fn watch() {
   window.on_pointerdown(event => press(event), capture: true)
-  window.on_mousedown(event => if @is_stray { drop(event) }, capture: true)
+  window.on_mousedown(event => if is_unwanted(event) { drop(event) }, capture: true)
   window.on_click(event => click(event), capture: true)
 }
 
@@ -37,15 +37,22 @@ action pause_at(spot: Point) {
 }
 
 fn press(event: MouseEvent) {
-  @is_stray = @paused_spot is some(spot) and (spot_of(event) - spot).length() <= same_spot
+  @is_stray = is_paused(event)
   if @is_stray { event.stop_propagation() }
 }
 
 fn click(event: MouseEvent) {
   is_from_key = event.detail == 0
   if is_from_key { return }
-  if @is_stray { drop(event) } else { @latest_click = event }
+  if is_unwanted(event) { drop(event) } else { @latest_click = event }
   @is_stray = false
+}
+
+// A busy page can hear a second finger come down before the first one's click has begun the pause.
+fn is_unwanted(event: MouseEvent) -> Bool { @is_stray or is_paused(event) }
+
+fn is_paused(event: MouseEvent) -> Bool {
+  @paused_spot is some(spot) and (spot_of(event) - spot).length() <= same_spot
 }
 
 fn drop(event: MouseEvent) {
