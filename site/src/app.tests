@@ -1,7 +1,8 @@
 import math { pi }
 import test_tabs { BrowserTab, css, open_tab, wait }
 import vectors { vec2 }
-import ./player { Player, bertie_stamp, blue, expect_eight_buttons_fit, poppy_way, red }
+import ./first_parcel { bertie_stamp, poppy_way }
+import ./player { Player, blue, expect_eight_buttons_fit, red }
 import ./rules/samples { basil, bertie, poppy, square, squares }
 import ./scene/camera { Camera }
 import ./scene/pose { Pose, about, direction }

@@ -1,9 +1,9 @@
 import random
 import test_tabs { css, wait }
-import ./player {
-  Player, basil_stamp, basil_start, basil_still_to_go, bertie_start, bertie_way, blue, brown, green,
-  poppy_start, poppy_way, red,
+import ./first_parcel {
+  basil_stamp, basil_start, basil_still_to_go, bertie_start, bertie_way, poppy_start, poppy_way,
 }
+import ./player { Player, blue, brown, green, red }
 import ./rules/board { Board }
 import ./rules/samples { muddled, square }
 import ./scene/pose { compass }
@@ -195,15 +195,10 @@ test "wherever a snail's shell shows, a press picks that snail and changes no tr
   expect presses >= 10
 }
 
-fn expect_unwrapped(player: Player) {
-  expect player.tally() == ["3 of 3", "37"] and player.tab.is_visible("Next parcel")
-  expect player.receipt() == ["Delivered", "Unaided"]
-}
-
 test "the tap that solves a parcel doesn't also press Wrap it up, which appears under it" {
   player = Player.with_save(basil_still_to_go, 360, 560, :finger)
   player.press_at(:finger, vec2(155.0, 292.0), held_for: 80ms)
-  expect_unwrapped(player)
+  player.expect_delivered(37)
   player.tab.tap("Wrap it up")
   expect player.receipt() == [] and player.tab.is_visible("Unwrap")
 }
@@ -220,7 +215,7 @@ test "on any screen, a tap anywhere on the last stamp unwraps the parcel and pre
     spot = way * 0.4 + vec2(way.y, way.x) * (0.8 * rng.float() - 0.4)
     point = player.lens.project(Pose.of(basil_stamp).at(spot)) + vec2(canvas.x, canvas.y)
     player.press_at(:finger, point, held_for: Duration.from_ms(rng.below(200)))
-    expect_unwrapped(player)
+    player.expect_delivered(37)
     expect player.tab.is_focused("Next parcel")
     player.tab.store(:local, "progress", basil_still_to_go)
     player.tab.reload()

@@ -1,9 +1,8 @@
 import random
 import test_tabs { css, wait }
 import vectors
-import ./player {
-  Player, basil_way, bertie_stamp, bertie_way, blue, green, poppy_way, red, turquoise,
-}
+import ./first_parcel { poppy_way, short_delivery }
+import ./player { Player, blue, green, red, turquoise }
 import ./rules/board { Board }
 import ./rules/samples { rerouted, square }
 import ./unfolding/bridges { Bridge, bridges_of }
@@ -13,17 +12,10 @@ with test_tabs
 test "the solved wrapping unfolds, with each trail on its own squares" {
   set_time_limit(2m)
   var player = Player()
-  player.solve_first_parcel()
-  expect player.receipt() == ["Delivered", "Unaided"]
+  player.deliver_by_drag()
   expect player.remark() == "Every snail is home! For first class, cover 37 more squares."
   wait(7s)
-
-  var board = player.solution.cleared()
-  underneath = [square(2, 0, 0, :bottom), square(1, 0, 0, :bottom), bertie_stamp]
-  expect leading.walk(edit board, 0, poppy_way[1..]) is none
-  expect leading.walk(edit board, 1, bertie_way[1..] + underneath) is none
-  expect leading.walk(edit board, 2, basil_way[1..]) is none
-  expect_unfolded(player, board)
+  expect_unfolded(player, short_delivery())
 }
 
 // The sheet that shows is the one that's torn to suit this board of the first parcel.
@@ -45,7 +37,7 @@ fn expect_unfolded(player: Player, board: Board) {
 test "a parcel that's solved anew while it's being wrapped up is torn to suit its new trails" {
   set_time_limit(2m)
   var player = Player()
-  player.solve_first_parcel()
+  player.deliver_by_drag()
   wait(6s)
   player.tab.click("Wrap it up")
   wait(600ms)
@@ -74,7 +66,7 @@ test "however far the paper had opened and closed, it ends up torn for the trail
 test "an unwrapped parcel can't be changed until it's wrapped up again" {
   set_time_limit(2m)
   var player = Player()
-  player.solve_first_parcel()
+  player.deliver_by_drag()
   player.drag([square(1, 0, 0, :bottom)])
   player.tab.press("ctrl+z")
   expect player.tally() == ["3 of 3", "37"]

@@ -1,10 +1,7 @@
 import json
 import test_tabs { css, wait }
-import ./player {
-  Player, basil_still_to_go, basil_way, bertie_way, expect_eight_buttons_fit, green_leaf, poppy_way,
-  red_heart,
-}
-import ./rules/board { Board }
+import ./first_parcel { basil_still_to_go, basil_way, bertie_way, poppy_way, short_delivery }
+import ./player { Player, expect_eight_buttons_fit, green_leaf, red_heart }
 import ./rules/samples { basil, bertie, poppy, squares, walked }
 
 with test_tabs
@@ -47,10 +44,7 @@ test "help lasts until Start over, and the postbag keeps the best postmark that 
   expect_bare_but_helped(player)
 
   start_afresh(edit player)
-  player.lead(poppy, poppy_way[1..])
-  player.lead(basil, basil_way[1..])
-  player.lead(bertie, bertie_way[1..] + squares("200 bottom, 100 bottom, 101 bottom"))
-  expect player.tally() == ["3 of 3", "37"] and player.receipt() == ["Delivered", "Unaided"]
+  player.deliver_by_keys()
   expect player.postbag()[0] == "Delivered, unaided"
   hint_to_first_class(player)
   expect player.postbag()[0] == "First class, delivered unaided"
@@ -136,21 +130,6 @@ test "an earlier save keeps its postmarks and trails, and earns nothing unaided 
   expect player.postbag()[..3] == ["First class", "On its way", "4 snails"]
 }
 
-// This leaves 37 squares bare, and the parcel wrapped up again.
-fn make_short_delivery(edit player: Player) -> Board {
-  player.lead(poppy, poppy_way[1..])
-  player.lead(basil, basil_way[1..])
-  player.lead(bertie, bertie_way[1..] + squares("200 bottom, 100 bottom, 101 bottom"))
-  expect_delivered(player, 37)
-  player.tab.click("Wrap it up")
-  player.saved_board()
-}
-
-fn expect_delivered(player: Player, bare_count: Int) {
-  expect player.tally() == ["3 of 3", "{bare_count}"]
-  expect player.receipt() == ["Delivered", "Unaided"]
-}
-
 // The button that comes after Start over, if there is one.
 fn eighth_button(player: Player) -> List<Text> { player.tab.texts(css(".tool"))[7..] }
 
@@ -173,14 +152,15 @@ test "Put back takes Unwrap's place once a delivery is pulled apart, and is one 
   player.tab.press("b")
   expect eighth_button(player) == [] and player.tab.screen() == screen
   expect player.tab.stored(:local, "progress") is none
-  short = make_short_delivery(edit player)
+  player.deliver_by_keys()
+  player.tab.click("Wrap it up")
   player.tab.press("b")
   expect eighth_button(player) == ["Unwrap"] and player.receipt() == []
   shorten_bertie(edit player)
   expect eighth_button(player) == ["Put back"]
   player.tab.click("Put back")
-  expect_delivered(player, 37)
-  expect player.saved_board() == short
+  player.expect_delivered(37)
+  expect player.saved_board() == short_delivery()
   press_all(player, ["Wrap it up", "Undo"])
   expect player.saved_board().head(bertie) == bertie_way[2] and player.tally() == ["2 of 3", "43"]
 }
@@ -188,7 +168,8 @@ test "Put back takes Unwrap's place once a delivery is pulled apart, and is one 
 test "the best delivery lasts through Start over, another parcel and a reload" {
   set_time_limit(2m)
   var player = Player()
-  short = make_short_delivery(edit player)
+  player.deliver_by_keys()
+  player.tab.click("Wrap it up")
   player.tab.click("Start over")
   open_parcel(player, "Mr. Crumb")
   expect eighth_button(player) == []
@@ -196,26 +177,27 @@ test "the best delivery lasts through Start over, another parcel and a reload" {
   player.reload()
   expect player.tally() == ["0 of 3", "53"]
   player.tab.press("b")
-  expect_delivered(player, 37)
-  expect player.saved_board() == short
+  player.expect_delivered(37)
+  expect player.saved_board() == short_delivery()
 }
 
 test "a delivery that leaves more squares bare doesn't replace the best" {
   set_time_limit(2m)
   var player = Player()
-  _ = make_short_delivery(edit player)
+  player.deliver_by_keys()
+  player.tab.click("Wrap it up")
   for (way, bare_count) in [
     ("202 front, 202 right, 212 right, 212 front, 202 front, 102 front", 35),
     ("202 front, 212 front, 212 right, 202 right, 202 front, 102 front", 37),
   ] {
     player.reload()
     player.lead(basil, squares(way))
-    expect_delivered(player, bare_count)
+    player.expect_delivered(bare_count)
     player.tab.click("Wrap it up")
   }
 
   press_all(player, ["Start over", "Put back"])
-  expect_delivered(player, 35)
+  player.expect_delivered(35)
   expect player.saved_board().trails[basil][1..]
     == squares("212 right, 212 front, 202 front, 102 front")
 }
@@ -223,11 +205,12 @@ test "a delivery that leaves more squares bare doesn't replace the best" {
 test "the later delivery wins a tie" {
   set_time_limit(2m)
   var player = Player()
-  _ = make_short_delivery(edit player)
+  player.deliver_by_keys()
+  player.tab.click("Wrap it up")
   player.reload()
   way = squares("112 top, 121 front, 021 front, 031 front, 031 top, 030 top")
   player.lead(poppy, poppy_way[1..6].reversed() + way[1..])
-  expect_delivered(player, 37)
+  player.expect_delivered(37)
   press_all(player, ["Wrap it up", "Start over", "Put back"])
   expect player.saved_board().trails[poppy][1..] == way
 }
@@ -235,7 +218,8 @@ test "the later delivery wins a tie" {
 test "Put back fits a phone and leaves nothing of the trails before it, until Undo" {
   set_time_limit(2m)
   var player = Player()
-  short = make_short_delivery(edit player)
+  player.deliver_by_keys()
+  player.tab.click("Wrap it up")
   start_afresh(edit player)
   player.lead(poppy, squares("212 front, 202 front, 202 bottom, 102 bottom, 002 bottom, 002 left"))
   player.tab.resize(360, 640)
@@ -245,8 +229,8 @@ test "Put back fits a phone and leaves nothing of the trails before it, until Un
   expect player.emblems() == [green_leaf, red_heart]
   expect_eight_buttons_fit(player.tab)
   player.tab.click("Put back")
-  expect_delivered(player, 37)
-  expect player.saved_board() == short
+  player.expect_delivered(37)
+  expect player.saved_board() == short_delivery()
   press_all(player, ["Wrap it up", "Undo"])
   expect player.saved_board() == stray and player.remark() == warning
 }
@@ -254,7 +238,8 @@ test "Put back fits a phone and leaves nothing of the trails before it, until Un
 test "the best delivery is shared with another tab" {
   set_time_limit(2m)
   var one = Player(), other = Player()
-  short = make_short_delivery(edit one)
+  one.deliver_by_keys()
+  one.tab.click("Wrap it up")
   other.tab.click("Start over")
   for player in [one, other] {
     expect player.tally() == ["0 of 3", "53"] and eighth_button(player) == ["Put back"]
@@ -262,7 +247,7 @@ test "the best delivery is shared with another tab" {
 
   one.tab.click("Put back")
   for player in [one, other] { expect player.tally() == ["3 of 3", "37"] }
-  expect other.saved_board() == short and other.roster() == ["home", "home", "home"]
+  expect other.saved_board() == short_delivery() and other.roster() == ["home", "home", "home"]
 }
 
 // The page saved these two entries before it had Put back.
@@ -281,12 +266,11 @@ fn with_short_delivery() -> Player {
 test "in an earlier save, trails that solve their parcel are its best delivery" {
   set_time_limit(2m)
   var player = with_short_delivery()
-  short = player.saved_board()
   shorten_bertie(edit player)
   player.reload()
   player.tab.click("Put back")
-  expect_delivered(player, 37)
-  expect player.saved_board() == short
+  player.expect_delivered(37)
+  expect player.saved_board() == short_delivery()
   open_parcel(player, "Mr. Crumb")
   expect eighth_button(player) == [] and player.postbag()[1] == "Delivered, unaided"
 }
@@ -311,7 +295,7 @@ test "putting back an unaided delivery clears no help, and that delivery stays u
   press_all(player, ["Start over", "Nudge", "Put back"])
   expect player.is_helped() and player.receipt() == ["Delivered"]
   press_all(player, ["Wrap it up", "Start over", "Put back"])
-  expect_delivered(player, 37)
+  player.expect_delivered(37)
 }
 
 test "a tab that missed a better delivery puts that one back, and doesn't save over it" {
@@ -345,7 +329,7 @@ test "B leaves a drag alone if there's nothing to put back, and otherwise ends i
   player.tab.press("b")
   player.point_at(bertie_way[2])
   player.tab.pointer_up()
-  expect_delivered(player, 37)
+  player.expect_delivered(37)
   press_all(player, ["Wrap it up", "Undo"])
   expect player.saved_board().head(bertie) == bertie_way[3]
 }

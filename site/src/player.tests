@@ -2,13 +2,13 @@
 import json
 import test_tabs { BrowserTab, css, open_blank_tab, wait }
 import vectors { vec2 }
+import ./first_parcel { basil_way, bertie_underneath, bertie_way, poppy_way, short_ways }
 import ./making/puzzle { Puzzle }
 import ./making/recipes { ParcelNumber }
 import ./progress { Progress }
 import ./rules/board { Board }
 import ./rules/grid { Square }
 import ./rules/leading
-import ./rules/samples { square }
 import ./scene/camera { Camera, Lens }
 import ./scene/pose { Point, Pose }
 import ./scene/rig { Rig }
@@ -153,6 +153,37 @@ pub fn Player.turn_to(edit self, snail: Int) {
   @lens.camera = rig.goal
 }
 
+// Makes the short delivery with the pointer. Bertie is held at the bottom edge until the parcel has
+// turned.
+pub fn Player.deliver_by_drag(edit self) {
+  @drag(poppy_way)
+  @drag(basil_way)
+  @hold(bertie_way)
+  wait(2s)
+  (shape, brink) = (@solution.parcel.shape, bertie_way[5])
+  var rig = Rig(@lens.camera)
+  rig.turn(turn_to_show(rig.goal, shape, brink, shape.neighbors(brink)) else panic("no turn"))
+  rig.advance(2.0, pivot: Pose.of(brink).center)
+  @lens.camera = rig.camera
+  for to in bertie_underneath { @point_at(to) }
+
+  @tab.pointer_up()
+  @expect_delivered(37)
+}
+
+// Makes the short delivery with the arrows.
+pub fn Player.deliver_by_keys(edit self) {
+  for (snail, way) in short_ways { @lead(snail, way[1..]) }
+
+  @expect_delivered(37)
+}
+
+// The first parcel is unwrapped, and its receipt says that it was delivered unaided.
+pub fn Player.expect_delivered(self, bare_count: Int) {
+  expect @tally() == ["3 of 3", "{bare_count}"] and @tab.is_visible("Next parcel")
+  expect @receipt() == ["Delivered", "Unaided"]
+}
+
 // The snails that are home, and the bare squares.
 pub fn Player.tally(self) -> List<Text> { @tab.texts(css(".tally dd")) }
 
@@ -218,54 +249,3 @@ pub const red = 0xdd3640
 pub const blue = 0x2468dd
 pub const green = 0x1d9a4e
 pub const turquoise = 0x2cc6dc
-
-// The first parcel is a carton of 3 by 2 by 3, with one of 2 by 2 by 2 on its back left corner.
-pub const poppy_start = square(2, 1, 2, :top)
-pub const poppy_stamp = square(0, 3, 0, :top)
-pub const bertie_start = square(1, 3, 0, :top)
-pub const bertie_stamp = square(1, 0, 1, :bottom)
-pub const basil_start = square(2, 0, 2, :right)
-pub const basil_stamp = square(1, 0, 2, :front)
-
-pub const poppy_way = [
-  poppy_start,
-  square(1, 1, 2, :top),
-  square(0, 1, 2, :top),
-  square(0, 2, 1, :front),
-  square(0, 3, 1, :front),
-  square(0, 3, 1, :top),
-  poppy_stamp,
-]
-
-pub const basil_way = [basil_start, square(2, 0, 2, :front), basil_stamp]
-
-// Bertie goes down the right side, as far as can be seen at first.
-pub const bertie_way = [
-  bertie_start,
-  square(1, 3, 0, :right),
-  square(1, 2, 0, :right),
-  square(2, 1, 0, :top),
-  square(2, 1, 0, :right),
-  square(2, 0, 0, :right),
-]
-
-// In this save, Poppy and Bertie are home, with 39 squares bare.
-pub const basil_still_to_go =
-  `{"entries":[[1,{"trails":[[2,2,3,3,3,3],[0,1,1,0,1,1,2,3],[]],"is_helped":false}]]}`
-
-// Holds Bertie at the bottom edge until the parcel has turned, and goes on to his stamp. That takes
-// 8 steps, to go with Poppy's 6 and Basil's 2.
-pub fn Player.solve_first_parcel(edit self) {
-  @drag(poppy_way)
-  @drag(basil_way)
-  @hold(bertie_way)
-  wait(2s)
-  (shape, brink) = (@solution.parcel.shape, bertie_way[5])
-  var rig = Rig(@lens.camera)
-  rig.turn(turn_to_show(rig.goal, shape, brink, shape.neighbors(brink)) else panic("no turn"))
-  rig.advance(2.0, pivot: Pose.of(brink).center)
-  @lens.camera = rig.camera
-  for to in [square(2, 0, 0, :bottom), square(1, 0, 0, :bottom), bertie_stamp] { @point_at(to) }
-
-  @tab.pointer_up()
-}

@@ -1,7 +1,8 @@
 import json
 import test_tabs { css, open_tab }
+import ./first_parcel { poppy_way }
 import ./making/recipes
-import ./player { Player, poppy_way }
+import ./player { Player }
 
 with test_tabs
 

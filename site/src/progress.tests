@@ -1,6 +1,7 @@
 import random
+import ./first_parcel { short_delivery, short_delivery_but }
 import ./making/puzzle { Puzzle }
-import ./rules/samples { basil, bertie, front, letter, muddled, poppy, rerouted, walked }
+import ./rules/samples { basil, front, letter, muddled, poppy, rerouted }
 
 test "trails read back as they were saved, and starting over keeps the postmark" {
   solution = Puzzle.numbered(8).solution
@@ -132,21 +133,17 @@ test "in an earlier save, damaged or not, nothing is unaided and any steps count
 }
 
 // The first two leave 37 squares bare, the third 35 and the last none.
-fn first_parcel_deliveries() -> List<Board> {
-  solution = Puzzle.numbered(1).solution
-  down = walked(solution.cleared(), bertie, "130 right, 120 right, 210 top, 210 right, 200 right")
-  start = walked(down, bertie, "200 bottom, 100 bottom, 101 bottom")
-  ways = [("012 top", ""), ("121 front", ""), ("012 top", "212 right, 212 front, ")]
-  by_hand = ways.map(((turn, detour)) => {
-    board = walked(start, poppy, "112 top, {turn}, 021 front, 031 front, 031 top, 030 top")
-    walked(board, basil, "{detour}202 front, 102 front")
-  })
-
-  by_hand + [solution]
+fn four_deliveries() -> List<Board> {
+  [
+    short_delivery(),
+    short_delivery_but(poppy, "112 top, 121 front, 021 front, 031 front, 031 top, 030 top"),
+    short_delivery_but(basil, "212 right, 212 front, 202 front, 102 front"),
+    Puzzle.numbered(1).solution,
+  ]
 }
 
 test "the best delivery is the latest of those that left fewest squares bare" {
-  deliveries = first_parcel_deliveries()
+  deliveries = four_deliveries()
   expect deliveries.map(one => one.bare_count()) == [37, 37, 35, 0]
   bare = deliveries[0].cleared()
   for seed in 0..40 {
@@ -171,7 +168,7 @@ test "the best delivery is the latest of those that left fewest squares bare" {
 }
 
 test "a best delivery is helped unless those very trails were delivered unaided" {
-  [short, tied, ..] = first_parcel_deliveries() else panic("there are four")
+  [short, tied, ..] = four_deliveries() else panic("there are four")
   var progress = Progress()
   for (board, brings_help, is_helped) in [
     (short, true, true),
@@ -187,7 +184,7 @@ test "a best delivery is helped unless those very trails were delivered unaided"
 
 test "an earlier save's solved trails outlast the next move, with any help that they had" {
   (help, is_helped) = each(("", true), (`,"is_helped":true`, true), (`,"is_helped":false`, false))
-  short = first_parcel_deliveries()[0]
+  short = short_delivery()
   trails = "[[2,2,3,3,3,3],[0,1,1,0,1,1,2,3],[2,2]]"
   var progress = json.decode<Progress>("""
     \{"entries":[[1,\{"mark":"delivered","trails":{trails}{help}}]]}
@@ -204,7 +201,7 @@ test "an earlier save's solved trails outlast the next move, with any help that 
 }
 
 test "a best delivery outlasts damage elsewhere, and is none if it no longer solves the parcel" {
-  short = first_parcel_deliveries()[0]
+  short = short_delivery()
   var progress = Progress()
   progress.record(1, short)
   progress.start_over(1, short)

@@ -1,6 +1,7 @@
 import math { pi }
 import test_tabs { css, wait }
-import ./player { Player, basil_stamp, brown, green, poppy_stamp, red, white }
+import ./first_parcel { basil_stamp, poppy_stamp }
+import ./player { Player, brown, green, red, white }
 import ./rules/grid { Square }
 import ./rules/samples { square }
 import ./scene/pose { Pose, about, compass, direction }

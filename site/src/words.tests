@@ -1,5 +1,6 @@
 import test_tabs { css, wait }
-import ./player { Player, basil_way, blue_star, green_leaf, red_heart }
+import ./first_parcel { basil_way }
+import ./player { Player, blue_star, green_leaf, red_heart }
 import ./rules/samples { basil, bertie, poppy, squares, viola, walked }
 
 with test_tabs
