@@ -1,10 +1,7 @@
 #!/usr/bin/env python3
 """With forced colors, light or dark, each button can be read, and those that are on stand out."""
 from chromium import open_tab
-
-BASIL_CUT_OFF = '{"entries":[[1,{"trails":[[1,1,1,2,2,2],[],[]],"is_helped":false}]]}'
-SHORT_DELIVERY = """{"entries":[[1,{"mark":"delivered","is_helped":false,
-    "trails":[[2,2,3,3,3,3],[0,1,1,0,1,1,2,3],[2,2]]}]]}"""
+from saves import BASIL_CUT_OFF, SHORT_DELIVERY
 
 # Measures each button in a picture of the window: the brightness of its face, and the contrast of each
 # of its words and icons. Edges are left out, so that what's beside a part can't lend it any.

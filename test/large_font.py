@@ -2,8 +2,7 @@
 """Every button shows whole and in its own place, whatever the size of the browser's font."""
 import random
 from chromium import open_tab
-
-SHORT_DELIVERY = '{"entries":[[1,{"trails":[[2,2,3,3,3,3],[0,1,1,0,1,1,2,3],[2,2]],"is_helped":false}]]}'
+from saves import SHORT_DELIVERY
 
 # Lists what's wrong with the buttons. Those in a dialog may need it to be scrolled down.
 FAULTS = """() => {

@@ -2,7 +2,7 @@ import math { pi }
 import test_tabs { BrowserTab, css, open_tab, wait }
 import vectors { vec2 }
 import ./first_parcel { bertie_stamp, poppy_way }
-import ./player { Player, blue, expect_eight_buttons_fit, red }
+import ./player { Player, blue, expect_eight_buttons_fit, red, stamp_corner }
 import ./rules/samples { basil, bertie, poppy, square, squares }
 import ./scene/camera { Camera }
 import ./scene/pose { Pose, about, direction }
@@ -68,7 +68,7 @@ test "Turn over shows the stamp that's underneath" {
   player.tab.click("Turn over")
   wait(1500ms)
   player.lens.camera.rotation = about(direction(:right), pi).times(player.lens.camera.rotation)
-  expect player.sees(bertie_stamp, blue, spot: vec2(-0.23, 0.23))
+  expect player.sees(bertie_stamp, blue, spot: stamp_corner)
 }
 
 test "each hint brings a snail home and can be undone, and all of them cover the paper" {

@@ -3,7 +3,7 @@ import test_tabs { css, wait }
 import ./first_parcel {
   basil_stamp, basil_start, basil_still_to_go, bertie_start, bertie_way, poppy_start, poppy_way,
 }
-import ./player { Player, blue, brown, green, red }
+import ./player { Player, blue, brown, green, red, stamp_corner }
 import ./rules/board { Board }
 import ./rules/samples { muddled, square }
 import ./scene/pose { compass }
@@ -58,9 +58,7 @@ test "taps lead the chosen snail a few squares at a time" {
 }
 
 // This is on the small carton's top corner, which any turn moves.
-fn has_turned(player: Player) -> Bool {
-  not player.sees(poppy_way[6], red, spot: vec2(-0.23, 0.23))
-}
+fn has_turned(player: Player) -> Bool { not player.sees(poppy_way[6], red, spot: stamp_corner) }
 
 test "a drag from bare paper turns the parcel" {
   player = Player()
@@ -196,7 +194,7 @@ test "wherever a snail's shell shows, a press picks that snail and changes no tr
 }
 
 test "the tap that solves a parcel doesn't also press Wrap it up, which appears under it" {
-  player = Player.with_save(basil_still_to_go, 360, 560, :finger)
+  player = Player.with_save(basil_still_to_go, width: 360, height: 560, pointer: :finger)
   player.press_at(:finger, vec2(155.0, 292.0), held_for: 80ms)
   player.expect_delivered(37)
   player.tab.tap("Wrap it up")
@@ -208,7 +206,7 @@ test "the tap that solves a parcel doesn't also press Wrap it up, which appears 
 test "on any screen, a tap anywhere on the last stamp unwraps the parcel and presses nothing else" {
   set_time_limit(3m)
   (width, height) = each((320, 568), (375, 553), (360, 640), (640, 360), (820, 1100))
-  player = Player.with_save(basil_still_to_go, width, height, :finger)
+  var player = Player.with_save(basil_still_to_go, width: width, height: height, pointer: :finger)
   canvas = player.tab.bounding_box(css("canvas"))
   var rng = random.new(width)
   for way in compass {
@@ -217,8 +215,6 @@ test "on any screen, a tap anywhere on the last stamp unwraps the parcel and pre
     player.press_at(:finger, point, held_for: Duration.from_ms(rng.below(200)))
     player.expect_delivered(37)
     expect player.tab.is_focused("Next parcel")
-    player.tab.store(:local, "progress", basil_still_to_go)
-    player.tab.reload()
-    wait(400ms)
+    player.reload_with(basil_still_to_go)
   }
 }

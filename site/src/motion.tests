@@ -1,8 +1,7 @@
 import random
 import test_tabs { css, wait }
-import vectors
 import ./first_parcel { poppy_way, short_delivery }
-import ./player { Player, blue, green, red, turquoise }
+import ./player { Player, blue, green, red, stamp_corner, turquoise }
 import ./rules/board { Board }
 import ./rules/samples { rerouted, square }
 import ./unfolding/bridges { Bridge, bridges_of }
@@ -85,7 +84,7 @@ test "with reduced motion, a turn is over by the next frame" {
   wait(250ms)
   turned = player.lens.camera.rotation.times(about(direction(:top), -pose.quarter_turn))
   player.lens.camera = Camera.around(player.solution.parcel.shape.squares().map(Pose.of), turned)
-  expect player.sees(poppy_way[6], red, spot: vectors.vec2(-0.23, 0.23))
+  expect player.sees(poppy_way[6], red, spot: stamp_corner)
 }
 
 test "a dotted arc in the snail's color joins the ends of a torn trail" {

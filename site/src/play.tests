@@ -1,15 +1,11 @@
 import json
 import test_tabs { css, wait }
 import ./first_parcel { basil_still_to_go, basil_way, bertie_way, poppy_way, short_delivery }
+import ./old_saves { save_from_before_nudge, save_from_before_put_back }
 import ./player { Player, expect_eight_buttons_fit, green_leaf, red_heart }
 import ./rules/samples { basil, bertie, poppy, squares, walked }
 
 with test_tabs
-
-fn open_parcel(player: Player, addressee: Str) {
-  player.tab.click("Postbag")
-  player.tab.click(css(".ticket", showing: addressee))
-}
 
 fn expect_bare_but_helped(player: Player) {
   expect player.tally() == ["0 of 3", "53"] and player.is_helped()
@@ -34,11 +30,11 @@ fn hint_to_first_class(player: Player) {
 test "help lasts until Start over, and the postbag keeps the best postmark that had none" {
   set_time_limit(3m)
   var player = Player()
-  for button in ["Hint", "Undo"] { player.tab.click(button) }
+  player.click_all(["Hint", "Undo"])
   expect_bare_but_helped(player)
-  open_parcel(player, "Mr. Crumb")
+  player.open_parcel("Mr. Crumb")
   expect not player.is_helped()
-  open_parcel(player, "Mrs. Thimble")
+  player.open_parcel("Mrs. Thimble")
   expect_bare_but_helped(player)
   player.reload()
   expect_bare_but_helped(player)
@@ -60,7 +56,7 @@ test "help lasts until Start over, and the postbag keeps the best postmark that 
 
 test "undoing Start over brings the help back, on bare paper and after other moves" {
   player = Player()
-  for button in ["Nudge", "Undo", "Start over"] { player.tab.click(button) }
+  player.click_all(["Nudge", "Undo", "Start over"])
   for key in ["left", "ctrl+z"] { player.tab.press(key) }
   expect not player.is_helped()
   player.tab.press("ctrl+z")
@@ -94,7 +90,7 @@ test "a tab that missed another's help can't finish unaided, though the trails a
   player.choose(basil)
   var missed = player.saved()
   missed.record(1, almost, brings_help: true)
-  player.tab.store(:local, "progress", json.encode(missed), is_heard: false)
+  player.store_text(json.encode(missed), is_heard: false)
   player.lead(basil, [basil_way[2]])
   expect player.receipt() == ["First class"] and player.postbag()[0] == "First class"
 }
@@ -106,24 +102,13 @@ test "help counts even when nothing can be saved" {
   expect_bare_but_helped(player)
 }
 
-// The page saved this before it had Nudge.
-const earlier_save = """
-  \{"current":2,"entries":[[1,\{"mark":"first_class","trails":[
-  [3,3,3,0,0,0,0,3,0,3,0,0,0,0,0,3],
-  [1,2,2,2,1,2,2,2,2,2,1,2,2,1,2,2,2,2,2,2,3,2,2,2,1,1,2,1],
-  [0,1,1,2,2,3,3,3,0]]}],
-  [2,\{"mark":"begun","trails":[[2],[],[],[]]}]]}
-  """
-
 test "an earlier save keeps its postmarks and trails, and earns nothing unaided from them" {
   set_time_limit(2m)
-  player = Player()
-  player.tab.store(:local, "progress", earlier_save)
-  player.tab.reload()
+  player = Player.with_save(save_from_before_nudge)
   expect player.roster()[poppy] == "1 step" and player.is_helped()
-  open_parcel(player, "Miss Wren")
+  player.open_parcel("Miss Wren")
   expect not player.is_helped()
-  open_parcel(player, "Mrs. Thimble")
+  player.open_parcel("Mrs. Thimble")
   expect player.tally() == ["3 of 3", "0"] and player.is_helped()
   player.tab.click("Unwrap")
   expect player.receipt() == ["First class"]
@@ -132,10 +117,6 @@ test "an earlier save keeps its postmarks and trails, and earns nothing unaided 
 
 // The button that comes after Start over, if there is one.
 fn eighth_button(player: Player) -> List<Text> { player.tab.texts(css(".tool"))[7..] }
-
-fn press_all(player: Player, buttons: [Str]) {
-  for button in buttons { player.tab.click(button) }
-}
 
 // It's one tap, which needs the parcel to be seen as at first.
 fn shorten_bertie(edit player: Player) {
@@ -151,7 +132,7 @@ test "Put back takes Unwrap's place once a delivery is pulled apart, and is one 
   screen = player.tab.screen()
   player.tab.press("b")
   expect eighth_button(player) == [] and player.tab.screen() == screen
-  expect player.tab.stored(:local, "progress") is none
+  expect player.saved_text() is none
   player.deliver_by_keys()
   player.tab.click("Wrap it up")
   player.tab.press("b")
@@ -161,7 +142,7 @@ test "Put back takes Unwrap's place once a delivery is pulled apart, and is one 
   player.tab.click("Put back")
   player.expect_delivered(37)
   expect player.saved_board() == short_delivery()
-  press_all(player, ["Wrap it up", "Undo"])
+  player.click_all(["Wrap it up", "Undo"])
   expect player.saved_board().head(bertie) == bertie_way[2] and player.tally() == ["2 of 3", "43"]
 }
 
@@ -171,9 +152,9 @@ test "the best delivery lasts through Start over, another parcel and a reload" {
   player.deliver_by_keys()
   player.tab.click("Wrap it up")
   player.tab.click("Start over")
-  open_parcel(player, "Mr. Crumb")
+  player.open_parcel("Mr. Crumb")
   expect eighth_button(player) == []
-  open_parcel(player, "Mrs. Thimble")
+  player.open_parcel("Mrs. Thimble")
   player.reload()
   expect player.tally() == ["0 of 3", "53"]
   player.tab.press("b")
@@ -196,7 +177,7 @@ test "a delivery that leaves more squares bare doesn't replace the best" {
     player.tab.click("Wrap it up")
   }
 
-  press_all(player, ["Start over", "Put back"])
+  player.click_all(["Start over", "Put back"])
   player.expect_delivered(35)
   expect player.saved_board().trails[basil][1..]
     == squares("212 right, 212 front, 202 front, 102 front")
@@ -211,7 +192,7 @@ test "the later delivery wins a tie" {
   way = squares("112 top, 121 front, 021 front, 031 front, 031 top, 030 top")
   player.lead(poppy, poppy_way[1..6].reversed() + way[1..])
   player.expect_delivered(37)
-  press_all(player, ["Wrap it up", "Start over", "Put back"])
+  player.click_all(["Wrap it up", "Start over", "Put back"])
   expect player.saved_board().trails[poppy][1..] == way
 }
 
@@ -231,7 +212,7 @@ test "Put back fits a phone and leaves nothing of the trails before it, until Un
   player.tab.click("Put back")
   player.expect_delivered(37)
   expect player.saved_board() == short_delivery()
-  press_all(player, ["Wrap it up", "Undo"])
+  player.click_all(["Wrap it up", "Undo"])
   expect player.saved_board() == stray and player.remark() == warning
 }
 
@@ -250,28 +231,15 @@ test "the best delivery is shared with another tab" {
   expect other.saved_board() == short_delivery() and other.roster() == ["home", "home", "home"]
 }
 
-// The page saved these two entries before it had Put back.
-const save_without_best = """
-  \{"current":1,"entries":[[1,\{"mark":"delivered","unaided":"delivered",
-  "trails":[[2,2,3,3,3,3],[0,1,1,0,1,1,2,3],[2,2]],"is_helped":false}],
-  [2,\{"mark":"delivered","unaided":"delivered","trails":[],"is_helped":false}]]}
-  """
-
-fn with_short_delivery() -> Player {
-  player = Player()
-  player.tab.store(:local, "progress", save_without_best)
-  player
-}
-
 test "in an earlier save, trails that solve their parcel are its best delivery" {
   set_time_limit(2m)
-  var player = with_short_delivery()
+  var player = Player.with_save(save_from_before_put_back)
   shorten_bertie(edit player)
   player.reload()
   player.tab.click("Put back")
   player.expect_delivered(37)
   expect player.saved_board() == short_delivery()
-  open_parcel(player, "Mr. Crumb")
+  player.open_parcel("Mr. Crumb")
   expect eighth_button(player) == [] and player.postbag()[1] == "Delivered, unaided"
 }
 
@@ -291,46 +259,44 @@ test "Start over and Put back can't pass off a helped delivery as unaided" {
 
 test "putting back an unaided delivery clears no help, and that delivery stays unaided" {
   set_time_limit(2m)
-  player = with_short_delivery()
-  press_all(player, ["Start over", "Nudge", "Put back"])
+  player = Player.with_save(save_from_before_put_back)
+  player.click_all(["Start over", "Nudge", "Put back"])
   expect player.is_helped() and player.receipt() == ["Delivered"]
-  press_all(player, ["Wrap it up", "Start over", "Put back"])
+  player.click_all(["Wrap it up", "Start over", "Put back"])
   player.expect_delivered(37)
 }
 
 test "a tab that missed a better delivery puts that one back, and doesn't save over it" {
   set_time_limit(2m)
-  player = with_short_delivery()
+  player = Player.with_save(save_from_before_put_back)
   player.tab.click("Start over")
   var missed = player.saved()
   missed.record(1, player.solution)
   left = each(player.solution.cleared(), walked(player.solution.cleared(), poppy, "112 top"))
   missed.record(1, left)
-  player.tab.store(:local, "progress", json.encode(missed), is_heard: false)
+  player.store_text(json.encode(missed), is_heard: false)
   player.tab.click("Put back")
   expect player.tally() == ["3 of 3", "0"] and player.saved_board() == player.solution
-  press_all(player, ["Wrap it up", "Undo"])
+  player.click_all(["Wrap it up", "Undo"])
   expect player.saved_board() == left
 }
 
 test "B leaves a drag alone if there's nothing to put back, and otherwise ends it" {
   set_time_limit(2m)
-  player = Player()
+  var player = Player()
   player.hold(poppy_way[..2])
   player.tab.press("b")
   player.point_at(poppy_way[2])
   player.tab.pointer_up()
   expect player.roster()[poppy] == "2 steps"
 
-  player.tab.store(:local, "progress", save_without_best)
-  player.tab.reload()
-  wait(400ms)
+  player.reload_with(save_from_before_put_back)
   player.hold(bertie_way[3..5].reversed())
   player.tab.press("b")
   player.point_at(bertie_way[2])
   player.tab.pointer_up()
   player.expect_delivered(37)
-  press_all(player, ["Wrap it up", "Undo"])
+  player.click_all(["Wrap it up", "Undo"])
   expect player.saved_board().head(bertie) == bertie_way[3]
 }
 
@@ -338,13 +304,13 @@ test "Put back works even when nothing can be saved" {
   player = Player()
   player.tab.set_storage_full(true)
   hint_to_first_class(player)
-  press_all(player, ["Wrap it up", "Start over", "Put back"])
+  player.click_all(["Wrap it up", "Start over", "Put back"])
   expect player.tally() == ["3 of 3", "0"] and player.is_helped()
 }
 
 test "Undo reaches back past 200 steps, to the trails from before Start over" {
   set_time_limit(3m)
-  var player = Player.with_save(basil_still_to_go, 1280, 800, :mouse)
+  var player = Player.with_save(basil_still_to_go)
   player.tab.click("Start over")
   player.choose(poppy)
   for _ in 0..100 {

@@ -19,26 +19,26 @@ pub data Player { tab: BrowserTab, solution: Board, lens: Lens }
 
 pub type Pointer = mouse | finger
 
+// A second player is in another tab of the same browser, and shares what the first has saved.
 pub fn Player.new(number: ParcelNumber = 1) -> Player {
-  tab = open_blank_tab()
-  if number > 1 { tab.store(:local, "progress", "\{\"current\":{number}}") }
-  Player.arrive(tab, number)
+  Player.with_save(if number > 1 { "\{\"current\":{number}}" } else { none })
 }
 
-// This begins on the first parcel, in a window of this size.
-pub fn Player.with_save(save: Str?, width: Int, height: Int, pointer: Pointer) -> Player {
+// The page opens with this text already saved, in a window of this size.
+pub fn Player.with_save(
+  save: Str?,
+  width: Int = 1280,
+  height: Int = 800,
+  pointer: Pointer = :mouse,
+) -> Player {
   tab = open_blank_tab()
-  tab.store(:local, "progress", save)
+  if save is not none { tab.store(:local, "progress", save) }
   tab.resize(width, height)
   if pointer == :finger { tab.add_touch_screen() }
-  Player.arrive(tab, 1)
-}
-
-fn Player.arrive(tab: BrowserTab, number: ParcelNumber) -> Player {
   tab.visit("/")
   tab.set_frame_rate(5)
   wait(400ms)
-  solution = Puzzle.numbered(number).solution
+  solution = Puzzle.numbered(Progress.from_json(save else "")?.current else 1).solution
   box = tab.bounding_box(css("canvas"))
   Player {
     tab,
@@ -47,11 +47,16 @@ fn Player.arrive(tab: BrowserTab, number: ParcelNumber) -> Player {
   }
 }
 
+// Another tab saves this text. A tab that's frozen at the time doesn't hear of it.
+pub fn Player.store_text(self, save: Str?, is_heard: Bool = true) {
+  @tab.store(:local, "progress", save, is_heard: is_heard)
+}
+
 // Puts these trails on the parcel, as another tab would.
 pub fn Player.store(self, number: ParcelNumber, board: Board) {
   var progress = Progress()
   progress.record(number, board)
-  @tab.store(:local, "progress", json.encode(progress))
+  @store_text(json.encode(progress))
 }
 
 // This also waits for the snails to crawl them.
@@ -110,8 +115,10 @@ pub fn Player.drag(self, squares: [Square]) {
   wait(500ms)
 }
 
+pub fn Player.saved_text(self) -> Text? { @tab.stored(:local, "progress") }
+
 pub fn Player.saved(self) -> Progress {
-  json.decode<Progress>(@tab.stored(:local, "progress") else return Progress())
+  json.decode<Progress>(@saved_text() else return Progress())
 }
 
 pub fn Player.saved_board(self) -> Board { @saved().restore(@saved().current, @solution) }
@@ -119,6 +126,23 @@ pub fn Player.saved_board(self) -> Board { @saved().restore(@saved().current, @s
 pub fn Player.reload(edit self) {
   @tab.reload()
   @lens.camera = Camera.facing(@solution.parcel.shape)
+}
+
+// Begins again from this save of the same parcel.
+pub fn Player.reload_with(edit self, save: Str) {
+  @store_text(save)
+  @reload()
+  wait(400ms)
+}
+
+pub fn Player.click_all(self, buttons: [Str]) {
+  for button in buttons { @tab.click(button) }
+}
+
+// Picks a parcel of the open one's round from the postbag.
+pub fn Player.open_parcel(self, addressee: Str) {
+  @tab.click("Postbag")
+  @tab.click(css(".ticket", showing: addressee))
 }
 
 // Picks the snail from the list, and leads it over the squares with the arrows.
@@ -228,6 +252,9 @@ pub fn expect_eight_buttons_fit(tab: BrowserTab) {
     expect min(tool.width, tool.height) >= 36.0
   }
 }
+
+// This spot of a square is on a stamp's color, and clear of its emblem.
+pub const stamp_corner = vec2(-0.23, 0.23)
 
 // Whether a spot on the square has this color, in any light.
 pub fn Player.sees(self, square: Square, color: Int, spot: Point = vec2(0.0, 0.0)) -> Bool {

@@ -2,6 +2,7 @@ import json
 import test_tabs { css, open_tab }
 import ./first_parcel { poppy_way }
 import ./making/recipes
+import ./old_saves { save_from_before_nudge, save_from_before_put_back, save_from_first_version }
 import ./player { Player }
 
 with test_tabs
@@ -29,11 +30,7 @@ test "trails are kept through a reload, and a visit to another parcel" {
   player.drag(poppy_way[..4])
   player.tab.reload()
   expect player.tally() == ["0 of 3", "50"]
-  for name in ["Miss Wren", "Mrs. Thimble"] {
-    player.tab.click("Postbag")
-    player.tab.click(css(".ticket", showing: name))
-  }
-
+  for name in ["Miss Wren", "Mrs. Thimble"] { player.open_parcel(name) }
   expect player.tally() == ["0 of 3", "50"]
 }
 
@@ -45,6 +42,21 @@ test "two tabs on one parcel share its trails, and neither can undo the other's"
   expect one.tally()[0] == "2 of 3" and one.tab.is_disabled("Undo")
 }
 
+test "a tab takes up an earlier page's save, and keeps its trails if it can't read one at all" {
+  set_time_limit(2m)
+  player = Player()
+  for (save, bare_count) in [
+    (save_from_before_nudge, 0),
+    (`{"current":9000}`, 0),
+    (save_from_before_put_back, 37),
+    (`{"current":121,"entries":[[1,{"trails":[[3,3],[4],[]]}]]}`, 51),
+    (save_from_first_version, 53),
+  ] {
+    player.store_text(save)
+    expect player.tally()[1] == "{bare_count}"
+  }
+}
+
 test "two tabs on different parcels don't save over each other's trails" {
   set_time_limit(2m)
   (one, other) = (Player(), Player(number: 2))
@@ -54,8 +66,7 @@ test "two tabs on different parcels don't save over each other's trails" {
   // A reload opens the parcel that was chosen last, in any tab.
   one.tab.reload()
   expect one.tally()[0] == "3 of 4"
-  other.tab.click("Postbag")
-  other.tab.click(css(".ticket", showing: "Mrs. Thimble"))
+  other.open_parcel("Mrs. Thimble")
   expect other.tally()[0] == "2 of 3"
 }
 
@@ -68,9 +79,7 @@ test "the last parcel has no next one" {
 
 test "the game goes on if what's saved is damaged, or nothing can be saved" {
   set_time_limit(2m)
-  player = Player()
-  player.tab.store(:local, "progress", `{"current":9000}`)
-  player.tab.reload()
+  player = Player.with_save(`{"current":9000}`)
   player.tab.set_storage_full(true)
   player.tab.press("h")
   expect player.tally()[0] == "1 of 3"
@@ -80,20 +89,17 @@ test "the game goes on if what's saved is damaged, or nothing can be saved" {
 
 test "one unreadable value in a save doesn't cost the other parcels' progress" {
   set_time_limit(2m)
-  player = Player()
   damaged = """
     \{"current":121,"entries":[
     [1,\{"mark":"first_class","trails":[[3,3],[],[]]}],
     [2,\{"mark":"delivered","trails":[[4]]}]]}
     """
-  player.tab.store(:local, "progress", damaged)
-  player.tab.reload()
+  player = Player.with_save(damaged)
   expect player.tally() == ["0 of 3", "51"]
   player.tab.press("h")
   expect player.tab.stored(:local, "progress.replaced") == damaged
   player.tab.reload()
-  player.tab.click("Postbag")
-  expect player.tab.texts(css(".ticket small"))[..3] == ["First class", "Delivered", "4 snails"]
+  expect player.postbag()[..3] == ["First class", "Delivered", "4 snails"]
 }
 
 // On the eighth parcel, the first three snails start out of sight.
@@ -108,36 +114,19 @@ test "a move that's undone stays undone after a reload" {
   expect player.tally() == ["0 of 3", "52"]
 }
 
-// The first version of the page saved this. The page makes its parcels in JavaScript, where the
-// tests in making/ don't run.
-const old_save = """
-  \{"current":119,"entries":[[119,\{"mark":"first_class","trails":[
-  [2,3,2,2,1,1,0,0,3,3,2,3,2,3,2,3,3,0,0],
-  [2,2,1,1,1,0,0,3],
-  [3,2,2,2,1,1,0,1,0,0],
-  [0,0,0,0,0,1,3,3,3,2,1,1,1,1],
-  [3,2,2,1,1,0,0,0,1,1,1,1,2,1,0,0,0,3,3,1,2,1,1,1,1,0,0,0,0,1,1,2,1],
-  [0,0,1,0,0,3,0,0,0,3,1,1,2,1,3,0,3,3,0,0,1,2,2,3,2],
-  [1,0,0,3,2,3,2,2,2,2,1,1,1,0,0,3,3,0,3,3,0],
-  [0,1,0,0,3,3,3,3,3,0,3,1,1,2,2,2,2,2,3,3]]}]]}
-  """
-
+// The page makes its parcels in JavaScript, where the tests in making/ don't run.
 test "trails that were saved long ago still cover a late parcel" {
   set_time_limit(2m)
-  player = Player()
-  player.tab.store(:local, "progress", old_save)
-  player.tab.reload()
+  player = Player.with_save(save_from_first_version)
   expect player.tally() == ["8 of 8", "0"]
-  player.tab.click("Postbag")
-  expect player.tab.texts(css(".ticket small"))[10..] == ["First class", "8 snails"]
+  expect player.postbag()[10..] == ["First class", "8 snails"]
 }
 
 test "Start over can still be undone after the open parcel is picked from the postbag" {
   player = Player()
   player.drag(poppy_way)
   player.tab.click("Start over")
-  player.tab.click("Postbag")
-  player.tab.click(css(".ticket", showing: "Mrs. Thimble"))
+  player.open_parcel("Mrs. Thimble")
   player.tab.press("ctrl+z")
   expect player.tally() == ["1 of 3", "47"]
 }
@@ -154,12 +143,12 @@ test "a drag goes on while another tab saves another parcel" {
 test "a tab that missed a save of its parcel shows those trails, and doesn't save over them" {
   player = Player()
   for _ in 0..2 { player.tab.press("h") }
-  saved = player.tab.stored(:local, "progress")
+  saved = player.saved_text()
   player.tab.press("ctrl+z")
-  player.tab.store(:local, "progress", saved, is_heard: false)
+  player.store_text(saved, is_heard: false)
   player.tab.click(each("Start over", "Undo"))
   expect player.tally() == ["2 of 3", "9"]
-  expect player.tab.stored(:local, "progress") == saved
+  expect player.saved_text() == saved
 }
 
 // None of these touches the first parcel's trails.
@@ -182,7 +171,7 @@ fn interrupt(player: Player, interruption: Interruption) {
       progress.record(progress.current + 1, player.solution)
       progress.turn_to(recipes.ParcelNumber(progress.current + 1))
       is_heard = interruption == :other_parcel_saved
-      tab.store(:local, "progress", json.encode(progress), is_heard: is_heard)
+      player.store_text(json.encode(progress), is_heard: is_heard)
     }
   }
 }
@@ -218,13 +207,11 @@ test "Enter leafs through the rounds, past the one with the open parcel" {
 }
 
 test "the longest postmarks stay on their own tickets, on a phone too" {
-  tab = Player().tab
   saved = """
     \{"entries":[[1,\{"mark":"first_class","unaided":"delivered"}],
     [2,\{"mark":"first_class","unaided":"first_class"}]]}
     """
-  tab.store(:local, "progress", saved)
-  tab.resize(each(360, 1280), 640)
+  tab = Player.with_save(saved, width: each(360, 1280), height: 640).tab
   tab.click("Postbag")
   (tickets, marks) = (tab.bounding_boxes(css(".ticket")), tab.bounding_boxes(css(".postmark")))
   expect marks.size == 2

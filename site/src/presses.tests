@@ -19,7 +19,7 @@ fn press_twice(player: Player, pointer: Pointer, spot: Point, gap: Duration) {
 
 test "a double click in the postbag opens a parcel as it was left" {
   set_time_limit(2m)
-  player = Player.with_save(poppy_home_on_seven, 1280, 800, :mouse)
+  player = Player.with_save(poppy_home_on_seven)
   player.tab.set_frame_rate(20)
   player.tab.click("Postbag")
   ticket = player.tab.bounding_box(css(".ticket", showing: "7. "))
@@ -32,7 +32,7 @@ test "a double click in the postbag opens a parcel as it was left" {
 }
 
 test "a double tap on a ticket that lies over Hint takes no hint, but a later tap does" {
-  player = Player.with_save(none, 390, 750, :finger)
+  player = Player.with_save(none, width: 390, height: 750, pointer: :finger)
   player.tab.tap("Postbag")
   press_twice(player, :finger, vec2(305.0, 585.0), 250ms)
   expect player.tab.texts(css("hgroup")) == ["Parcel 8 For Farmer Furrow"]
@@ -44,7 +44,7 @@ test "a double tap on a ticket that lies over Hint takes no hint, but a later ta
 
 test "quick presses on a button that stays put count each time" {
   pointer = each(Pointer.all)
-  player = Player.with_save(none, 390, 750, pointer)
+  player = Player.with_save(none, width: 390, height: 750, pointer: pointer)
   press_twice(player, pointer, middle(player.tab.bounding_box("Nudge")), 150ms)
   expect player.tab.is_visible("Poppy, with the heart: 6 steps") and player.tally()[1] == "47"
   press_twice(player, pointer, middle(player.tab.bounding_box("Undo")), 150ms)
@@ -87,17 +87,13 @@ fn somewhere_in(box: BoundingBox, edit rng: random.Rng) -> Point {
 
 // All that a press could change, but for the view of the parcel.
 fn state(player: Player) -> (Text, Text?, Int) {
-  (
-    player.tab.screen(),
-    player.tab.stored(:local, "progress"),
-    player.tab.count(css("header :focus")),
-  )
+  (player.tab.screen(), player.saved_text(), player.tab.count(css("header :focus")))
 }
 
 test "whatever opens a parcel or closes a dialog, a second press near it changes nothing" {
   set_time_limit(4m)
   (pointer, width, height) = each((Pointer.mouse, 1000, 640), (Pointer.finger, 390, 750))
-  player = Player.with_save(poppy_home_on_seven, width, height, pointer)
+  player = Player.with_save(poppy_home_on_seven, width: width, height: height, pointer: pointer)
   player.tab.set_reduced_motion(true)
   var rng = random.new(width)
   for exit in List.filled(6, Exit.ticket) + Exit.all + Exit.all {
@@ -117,7 +113,8 @@ test "whatever opens a parcel or closes a dialog, a second press near it changes
 
 test "a press elsewhere, a later one and the keys all count after a parcel is picked" {
   set_time_limit(2m)
-  (player, over_hint) = (Player.with_save(none, 390, 750, :finger), vec2(305.0, 585.0))
+  (player, over_hint) =
+    (Player.with_save(none, width: 390, height: 750, pointer: :finger), vec2(305.0, 585.0))
   player.tab.tap("Postbag")
   player.press_at(:finger, over_hint)
   player.press_at(:finger, over_hint)

@@ -1,15 +1,12 @@
 import math { pi }
 import test_tabs { css, wait }
 import ./first_parcel { basil_stamp, poppy_stamp }
-import ./player { Player, brown, green, red, white }
+import ./player { Player, brown, green, red, stamp_corner, white }
 import ./rules/grid { Square }
 import ./rules/samples { square }
 import ./scene/pose { Pose, about, compass, direction }
 
 with test_tabs
-
-// This is on a stamp's color, and clear of its emblem.
-const stamp_corner = vec2(-0.23, 0.23)
 
 test "the stamps and the address are painted on their own squares" {
   player = Player()
