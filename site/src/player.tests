@@ -9,6 +9,7 @@ import ./progress { Progress }
 import ./rules/board { Board }
 import ./rules/grid { Square }
 import ./rules/leading
+import ./rules/samples { bertie }
 import ./scene/camera { Camera, Lens }
 import ./scene/pose { Point, Pose }
 import ./scene/rig { Rig }
@@ -202,10 +203,38 @@ pub fn Player.deliver_by_keys(edit self) {
   @expect_delivered(37)
 }
 
+pub fn Player.start_afresh(edit self) {
+  @reload()
+  @tab.click("Start over")
+  expect not @is_helped() and @tab.is_disabled("Start over")
+}
+
+pub fn Player.hint_to_first_class(self) {
+  for _ in 0..3 {
+    if @tab.is_visible("Wrap it up") { @tab.click("Wrap it up") }
+    @tab.press("h")
+  }
+
+  expect @receipt() == ["First class"]
+}
+
+// It's one tap, which needs the parcel to be seen as at first.
+pub fn Player.shorten_bertie(edit self) {
+  @reload()
+  wait(400ms)
+  @tap_at(@point_of(bertie_way[2]))
+  expect @saved_board().head(bertie) == bertie_way[2] and @tally() == ["2 of 3", "43"]
+}
+
 // The first parcel is unwrapped, and its receipt says that it was delivered unaided.
 pub fn Player.expect_delivered(self, bare_count: Int) {
   expect @tally() == ["3 of 3", "{bare_count}"] and @tab.is_visible("Next parcel")
   expect @receipt() == ["Delivered", "Unaided"]
+}
+
+pub fn Player.expect_bare_but_helped(self) {
+  expect @tally() == ["0 of 3", "53"] and @is_helped()
+  expect @tab.is_enabled("Start over")
 }
 
 // The snails that are home, and the bare squares.
@@ -218,6 +247,9 @@ pub fn Player.is_helped(self) -> Bool { @tab.is_visible("Helped") }
 
 // The postmarks on the receipt.
 pub fn Player.receipt(self) -> List<Text> { @tab.texts(css(".receipt .postmark")) }
+
+// The button that comes after Start over, if there is one.
+pub fn Player.eighth_button(self) -> List<Text> { @tab.texts(css(".tool"))[7..] }
 
 // What the postbag says of each parcel in this round.
 pub fn Player.postbag(self) -> List<Text> {
