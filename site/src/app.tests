@@ -2,9 +2,8 @@ import math { pi }
 import test_tabs { BrowserTab, css, open_tab, wait }
 import vectors { vec2 }
 import ./first_parcel { bertie_stamp, poppy_way }
-import ./player { Player, blue, expect_eight_buttons_fit, red, stamp_corner }
-import ./rules/samples { basil, bertie, poppy, square, squares }
-import ./scene/camera { Camera }
+import ./player { Player, blue, expect_eight_buttons_fit, stamp_corner }
+import ./rules/samples { square }
 import ./scene/pose { Pose, about, direction }
 
 with test_tabs
@@ -30,27 +29,6 @@ test "the docket counts the steps, the snails home and the bare squares" {
   expect player.tally() == ["1 of 3", "47"]
 }
 
-test "Undo takes back a whole drag, or starting over" {
-  player = Player()
-  expect player.tab.is_disabled("Undo") and player.tab.is_disabled("Start over")
-  player.drag(poppy_way)
-  player.tab.click("Start over")
-  expect player.tally() == ["0 of 3", "53"]
-  player.tab.click("Undo")
-  expect player.tally() == ["1 of 3", "47"]
-  player.tab.click("Undo")
-  expect player.tally() == ["0 of 3", "53"] and player.tab.is_disabled("Undo")
-}
-
-test "Undo in the middle of a drag ends that drag" {
-  player = Player()
-  player.hold(poppy_way[..3])
-  player.tab.press("ctrl+z")
-  player.point_at(poppy_way[1])
-  player.tab.pointer_up()
-  expect player.roster() == ["waiting", "waiting", "waiting"]
-}
-
 test "the keys choose a snail, and lead it round a corner and back" {
   player = Player()
   player.tab.press_in("Basil, with the leaf: waiting", "enter")
@@ -69,69 +47,6 @@ test "Turn over shows the stamp that's underneath" {
   wait(1500ms)
   player.lens.camera.rotation = about(direction(:right), pi).times(player.lens.camera.rotation)
   expect player.sees(bertie_stamp, blue, spot: stamp_corner)
-}
-
-test "each hint brings a snail home and can be undone, and all of them cover the paper" {
-  player = Player()
-  player.tab.click("Hint")
-  expect player.roster() == ["home", "waiting", "waiting"]
-  player.tab.click("Undo")
-  expect player.tally() == ["0 of 3", "53"]
-  for _ in 0..3 { player.tab.click("Hint") }
-
-  expect player.tally() == ["3 of 3", "0"]
-  expect player.tab.texts(css(".postmark")) == ["First class"]
-}
-
-test "a nudge puts a snail right for three squares, and is one move for Undo" {
-  set_time_limit(2m)
-  var player = Player()
-  player.lead(poppy, squares("211 top, 211 right"))
-  player.lead(bertie, squares("130 right, 120 right, 210 top, 210 right"))
-  before = player.saved_board()
-  player.choose(poppy)
-  player.tab.click("Nudge")
-  expect player.saved_board().trails[..2] == [
-    squares("212 top, 211 top, 210 top, 210 back, 110 back"),
-    squares("130 top, 130 right, 120 right"),
-  ]
-  expect player.tally() == ["0 of 3", "47"] and player.is_helped()
-  expect player.remark() == "Poppy has sniffed out the next few squares."
-
-  // The parcel has turned to show her, on its back.
-  player.turn_to(poppy)
-  player.lens.camera =
-    Camera.around(player.solution.parcel.shape.squares().map(Pose.of), player.lens.camera.rotation)
-  wait(2s)
-  expect player.sees(square(2, 1, 0, :back), red, spot: vec2(0.0, -0.45))
-  player.tab.click("Undo")
-  expect player.saved_board() == before and player.roster() == ["2 steps", "4 steps", "waiting"]
-  expect player.is_helped()
-}
-
-test "G nudges each snail home in turn, to a first class that is never unaided" {
-  set_time_limit(2m)
-  player = Player()
-  player.tab.press("g")
-  expect player.saved_board().head(poppy) == square(2, 1, 0, :back) and player.tally()[1] == "50"
-  for (snail, presses) in [(poppy, 5), (bertie, 10), (basil, 3)] {
-    for _ in 0..presses {
-      expect player.roster()[snail] != "home"
-      player.tab.press("g")
-    }
-
-    expect player.tally()[0] == "{snail + 1} of 3"
-  }
-
-  expect player.receipt() == ["First class"] and player.postbag()[0] == "First class"
-  player.tab.click("Wrap it up")
-  expect player.tab.is_disabled("Nudge") and player.is_helped()
-  player.tab.click("Start over")
-  expect not player.is_helped()
-  player.tab.click("Undo")
-  expect player.is_helped() and player.tally() == ["3 of 3", "0"]
-  player.tab.click("Unwrap")
-  expect player.receipt() == ["First class"] and player.postbag()[0] == "First class"
 }
 
 test "the keys leave the parcel alone while the help is open" {

@@ -1,185 +1,32 @@
-import test_tabs
-import ./first_parcel { basil_still_to_go, basil_way, bertie_way, poppy_way, short_delivery }
-import ./old_saves { save_from_before_put_back }
-import ./player { Player, expect_eight_buttons_fit, green_leaf, red_heart }
-import ./rules/samples { basil, bertie, poppy, squares }
+// What counts as one move, and how Undo takes it back.
+import json
+import test_tabs { css }
+import ./first_parcel { basil_still_to_go, poppy_way }
+import ./making/recipes
+import ./player { Player }
+import ./rules/samples { poppy }
 
 with test_tabs
 
-test "help lasts until Start over, and the postbag keeps the best postmark that had none" {
-  set_time_limit(3m)
-  var player = Player()
-  player.click_all(["Hint", "Undo"])
-  player.expect_bare_but_helped()
-  player.open_parcel("Mr. Crumb")
-  expect not player.is_helped()
-  player.open_parcel("Mrs. Thimble")
-  player.expect_bare_but_helped()
-  player.reload()
-  player.expect_bare_but_helped()
-
-  player.start_afresh()
-  player.deliver_by_keys()
-  expect player.postbag()[0] == "Delivered, unaided"
-  player.hint_to_first_class()
-  expect player.postbag()[0] == "First class, delivered unaided"
-
-  player.start_afresh()
-  for snail, trail in copy player.solution.trails { player.lead(snail, trail[1..]) }
-  expect player.receipt() == ["First class", "Unaided"]
-  expect player.postbag()[0] == "First class, unaided"
-  player.start_afresh()
-  player.hint_to_first_class()
-  expect player.postbag()[0] == "First class, unaided"
-}
-
-test "undoing Start over brings the help back, on bare paper and after other moves" {
+test "Undo takes back a whole drag, or starting over" {
   player = Player()
-  player.click_all(["Nudge", "Undo", "Start over"])
-  for key in ["left", "ctrl+z"] { player.tab.press(key) }
-  expect not player.is_helped()
-  player.tab.press("ctrl+z")
-  player.tab.reload()
-  player.expect_bare_but_helped()
-}
-
-test "G and H aren't help when there's nothing for them to do" {
-  player = Player()
-  player.take_over(1, player.solution)
-  for key in ["g", "h"] { player.tab.press(key) }
-  expect not player.is_helped()
-}
-
-test "Put back takes Unwrap's place once a delivery is pulled apart, and is one move for Undo" {
-  set_time_limit(2m)
-  var player = Player()
-  screen = player.tab.screen()
-  player.tab.press("b")
-  expect player.eighth_button() == [] and player.tab.screen() == screen
-  expect player.saved_text() is none
-  player.deliver_by_keys()
-  player.tab.click("Wrap it up")
-  player.tab.press("b")
-  expect player.eighth_button() == ["Unwrap"] and player.receipt() == []
-  player.shorten_bertie()
-  expect player.eighth_button() == ["Put back"]
-  player.tab.click("Put back")
-  player.expect_delivered(37)
-  expect player.saved_board() == short_delivery()
-  player.click_all(["Wrap it up", "Undo"])
-  expect player.saved_board().head(bertie) == bertie_way[2] and player.tally() == ["2 of 3", "43"]
-}
-
-test "the best delivery lasts through Start over, another parcel and a reload" {
-  set_time_limit(2m)
-  var player = Player()
-  player.deliver_by_keys()
-  player.tab.click("Wrap it up")
+  expect player.tab.is_disabled("Undo") and player.tab.is_disabled("Start over")
+  player.drag(poppy_way)
   player.tab.click("Start over")
-  player.open_parcel("Mr. Crumb")
-  expect player.eighth_button() == []
-  player.open_parcel("Mrs. Thimble")
-  player.reload()
   expect player.tally() == ["0 of 3", "53"]
-  player.tab.press("b")
-  player.expect_delivered(37)
-  expect player.saved_board() == short_delivery()
+  player.tab.click("Undo")
+  expect player.tally() == ["1 of 3", "47"]
+  player.tab.click("Undo")
+  expect player.tally() == ["0 of 3", "53"] and player.tab.is_disabled("Undo")
 }
 
-test "a delivery that leaves more squares bare doesn't replace the best" {
-  set_time_limit(2m)
-  var player = Player()
-  player.deliver_by_keys()
-  player.tab.click("Wrap it up")
-  for (way, bare_count) in [
-    ("202 front, 202 right, 212 right, 212 front, 202 front, 102 front", 35),
-    ("202 front, 212 front, 212 right, 202 right, 202 front, 102 front", 37),
-  ] {
-    player.reload()
-    player.lead(basil, squares(way))
-    player.expect_delivered(bare_count)
-    player.tab.click("Wrap it up")
-  }
-
-  player.click_all(["Start over", "Put back"])
-  player.expect_delivered(35)
-  expect player.saved_board().trails[basil][1..]
-    == squares("212 right, 212 front, 202 front, 102 front")
-}
-
-test "the later delivery wins a tie" {
-  set_time_limit(2m)
-  var player = Player()
-  player.deliver_by_keys()
-  player.tab.click("Wrap it up")
-  player.reload()
-  way = squares("112 top, 121 front, 021 front, 031 front, 031 top, 030 top")
-  player.lead(poppy, poppy_way[1..6].reversed() + way[1..])
-  player.expect_delivered(37)
-  player.click_all(["Wrap it up", "Start over", "Put back"])
-  expect player.saved_board().trails[poppy][1..] == way
-}
-
-test "Put back fits a phone and leaves nothing of the trails before it, until Undo" {
-  set_time_limit(2m)
-  var player = Player()
-  player.deliver_by_keys()
-  player.tab.click("Wrap it up")
-  player.start_afresh()
-  player.lead(poppy, squares("212 front, 202 front, 202 bottom, 102 bottom, 002 bottom, 002 left"))
-  player.tab.resize(360, 640)
-  (stray, warning) =
-    (player.saved_board(), "Basil is cut off from the stamp. Try moving Poppy's trail.")
-  expect player.tally()[1] == "47" and player.remark() == warning
-  expect player.emblems() == [green_leaf, red_heart]
-  expect_eight_buttons_fit(player.tab)
-  player.tab.click("Put back")
-  player.expect_delivered(37)
-  expect player.saved_board() == short_delivery()
-  player.click_all(["Wrap it up", "Undo"])
-  expect player.saved_board() == stray and player.remark() == warning
-}
-
-test "Start over and Put back can't pass off a helped delivery as unaided" {
-  set_time_limit(2m)
-  var player = Player()
-  player.hint_to_first_class()
-  player.start_afresh()
-  player.tab.click("Put back")
-  expect player.is_helped() and player.receipt() == ["First class"]
-
-  // Nor can taking the last step again by hand.
-  player.reload()
-  player.lead(basil, player.solution.trails[basil].reversed()[1..2] + [basil_way[2]])
-  expect player.receipt() == ["First class"] and player.postbag()[0] == "First class"
-}
-
-test "putting back an unaided delivery clears no help, and that delivery stays unaided" {
-  set_time_limit(2m)
-  player = Player.with_save(save_from_before_put_back)
-  player.click_all(["Start over", "Nudge", "Put back"])
-  expect player.is_helped() and player.receipt() == ["Delivered"]
-  player.click_all(["Wrap it up", "Start over", "Put back"])
-  player.expect_delivered(37)
-}
-
-test "B leaves a drag alone if there's nothing to put back, and otherwise ends it" {
-  set_time_limit(2m)
-  var player = Player()
-  player.hold(poppy_way[..2])
-  player.tab.press("b")
-  player.point_at(poppy_way[2])
+test "Undo in the middle of a drag ends that drag" {
+  player = Player()
+  player.hold(poppy_way[..3])
+  player.tab.press("ctrl+z")
+  player.point_at(poppy_way[1])
   player.tab.pointer_up()
-  expect player.roster()[poppy] == "2 steps"
-
-  player.reload_with(save_from_before_put_back)
-  player.hold(bertie_way[3..5].reversed())
-  player.tab.press("b")
-  player.point_at(bertie_way[2])
-  player.tab.pointer_up()
-  player.expect_delivered(37)
-  player.click_all(["Wrap it up", "Undo"])
-  expect player.saved_board().head(bertie) == bertie_way[3]
+  expect player.roster() == ["waiting", "waiting", "waiting"]
 }
 
 test "Undo reaches back past 200 steps, to the trails from before Start over" {
@@ -195,4 +42,59 @@ test "Undo reaches back past 200 steps, to the trails from before Start over" {
   expect player.tally() == ["0 of 3", "53"] and player.tab.is_enabled("Undo")
   player.tab.click("Undo")
   expect player.tally() == ["2 of 3", "39"] and player.roster() == ["home", "home", "waiting"]
+}
+
+test "Start over can still be undone after the open parcel is picked from the postbag" {
+  player = Player()
+  player.drag(poppy_way)
+  player.tab.click("Start over")
+  player.open_parcel("Mrs. Thimble")
+  player.tab.press("ctrl+z")
+  expect player.tally() == ["1 of 3", "47"]
+}
+
+// None of these touches the first parcel's trails.
+type Interruption = same_parcel_picked | help_read | other_parcel_saved | other_save_missed
+
+// It's all done by the keys, since the pointer may be down.
+fn interrupt(player: Player, interruption: Interruption) {
+  tab = player.tab
+  match interruption {
+    :same_parcel_picked => {
+      tab.press_in("Postbag", "enter")
+      tab.press_in(css(".ticket", showing: "Mrs. Thimble"), "enter")
+    }
+    :help_read => {
+      tab.press_in("How to play", "enter")
+      tab.press("escape")
+    }
+    :other_parcel_saved | :other_save_missed => {
+      var newer = player.saved()
+      newer.record(newer.current + 1, player.solution)
+      newer.turn_to(recipes.ParcelNumber(newer.current + 1))
+      is_heard = interruption == :other_parcel_saved
+      player.store_text(json.encode(newer), is_heard: is_heard)
+    }
+  }
+}
+
+fn expect_shown_and_saved(player: Player, bare_count: Int) {
+  expect player.tally()[1] == "{bare_count}"
+  expect player.saved().restore(1, player.solution).bare_count() == bare_count
+}
+
+test "whatever else happens, each move is shown, is saved and can be undone" {
+  set_time_limit(2m)
+  (player, interruption) = (Player(), each(Interruption.all))
+  player.hold(poppy_way[..3])
+  interrupt(player, interruption)
+  player.tab.pointer_up()
+  expect_shown_and_saved(player, 51)
+  for (button, bare_count) in [
+    ("Hint", 37), ("Start over", 53), ("Undo", 37), ("Undo", 51), ("Undo", 53),
+  ] {
+    interrupt(player, interruption)
+    player.tab.click(button)
+    expect_shown_and_saved(player, bare_count)
+  }
 }

@@ -1,7 +1,4 @@
-import json
 import test_tabs { css }
-import ./first_parcel { poppy_way }
-import ./making/recipes
 import ./player { Player }
 
 with test_tabs
@@ -33,61 +30,6 @@ test "the last parcel has no next one" {
 // On the eighth parcel, the first three snails start out of sight.
 test "a parcel opens with a snail chosen that can be seen" {
   expect Player(number: 8).remark().starts_with("Drag Viola")
-}
-
-test "Start over can still be undone after the open parcel is picked from the postbag" {
-  player = Player()
-  player.drag(poppy_way)
-  player.tab.click("Start over")
-  player.open_parcel("Mrs. Thimble")
-  player.tab.press("ctrl+z")
-  expect player.tally() == ["1 of 3", "47"]
-}
-
-// None of these touches the first parcel's trails.
-type Interruption = same_parcel_picked | help_read | other_parcel_saved | other_save_missed
-
-// It's all done by the keys, since the pointer may be down.
-fn interrupt(player: Player, interruption: Interruption) {
-  tab = player.tab
-  match interruption {
-    :same_parcel_picked => {
-      tab.press_in("Postbag", "enter")
-      tab.press_in(css(".ticket", showing: "Mrs. Thimble"), "enter")
-    }
-    :help_read => {
-      tab.press_in("How to play", "enter")
-      tab.press("escape")
-    }
-    :other_parcel_saved | :other_save_missed => {
-      var progress = player.saved()
-      progress.record(progress.current + 1, player.solution)
-      progress.turn_to(recipes.ParcelNumber(progress.current + 1))
-      is_heard = interruption == :other_parcel_saved
-      player.store_text(json.encode(progress), is_heard: is_heard)
-    }
-  }
-}
-
-fn expect_shown_and_saved(player: Player, bare_count: Int) {
-  expect player.tally()[1] == "{bare_count}"
-  expect player.saved().restore(1, player.solution).bare_count() == bare_count
-}
-
-test "whatever else happens, each move is shown, is saved and can be undone" {
-  set_time_limit(2m)
-  (player, interruption) = (Player(), each(Interruption.all))
-  player.hold(poppy_way[..3])
-  interrupt(player, interruption)
-  player.tab.pointer_up()
-  expect_shown_and_saved(player, 51)
-  for (button, bare_count) in [
-    ("Hint", 37), ("Start over", 53), ("Undo", 37), ("Undo", 51), ("Undo", 53),
-  ] {
-    interrupt(player, interruption)
-    player.tab.click(button)
-    expect_shown_and_saved(player, bare_count)
-  }
 }
 
 test "Enter leafs through the rounds, past the one with the open parcel" {
