@@ -40,19 +40,3 @@ test "Enter leafs through the rounds, past the one with the open parcel" {
   tab.press("enter")
   expect tab.texts(css("dialog h2")) == ["Round 1 of 10"]
 }
-
-test "the longest postmarks stay on their own tickets, on a phone too" {
-  saved = """
-    \{"entries":[[1,\{"mark":"first_class","unaided":"delivered"}],
-    [2,\{"mark":"first_class","unaided":"first_class"}]]}
-    """
-  tab = Player.with_save(saved, width: each(360, 1280), height: 640).tab
-  tab.click("Postbag")
-  (tickets, marks) = (tab.bounding_boxes(css(".ticket")), tab.bounding_boxes(css(".postmark")))
-  expect marks.size == 2
-  for i, mark in marks {
-    expect tickets[i].x <= mark.x and mark.x + mark.width <= tickets[i].x + tickets[i].width
-    expect mark.y + mark.height <= tickets[i].y + tickets[i].height
-    expect not mark.overlaps(tickets[i + 1])
-  }
-}

@@ -1,5 +1,5 @@
 import math { pi }
-import test_tabs { css, wait }
+import test_tabs { css, open_tab, wait }
 import ./first_parcel { basil_stamp, poppy_stamp }
 import ./player { Player, brown, green, red, stamp_corner, white }
 import ./rules/grid { Square }
@@ -7,6 +7,15 @@ import ./rules/samples { square }
 import ./scene/pose { Pose, about, compass, direction }
 
 with test_tabs
+
+test "a parcel in brown paper is in the middle of the canvas" {
+  tab = open_tab("/")
+  wait(100ms)
+  box = tab.bounding_box(css("canvas"))
+  middle = tab.color_at(css("canvas"), box.width / 2.0, box.height / 2.0)
+  expect middle.a == 255 and middle.r > middle.g > middle.b
+  expect tab.color_at(css("canvas"), 5.0, 5.0).a == 0
+}
 
 test "the stamps and the address are painted on their own squares" {
   player = Player()

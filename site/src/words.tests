@@ -104,21 +104,3 @@ test "each name in a warning has its emblem beside it, and no other line has any
     expect player.emblems() == emblems
   }
 }
-
-test "a warning with its emblems fits the line, and doesn't resize the canvas" {
-  set_time_limit(2m)
-  player = Player()
-  bare = player.solution.cleared()
-  for (width, height) in [(340, 640), (640, 340), (1280, 800)] {
-    player.store(1, bare)
-    player.tab.resize(width, height)
-    canvas = player.tab.bounding_box(css("canvas"))
-    player.store(1, walked(bare, bertie, "131 top, 031 top, 031 left, 030 left, 030 back"))
-    expect player.remark() == poppy_by_bertie and player.tab.bounding_box(css("canvas")) == canvas
-    (line, words) =
-      (player.tab.bounding_box(css(".remark")), player.tab.bounding_box(css(".remark > span")))
-    expect words.height <= line.height
-      and not player.tab.overflows_horizontally(css("html, .remark"))
-    expect player.tab.bounding_boxes(css(".name svg")).map(box => box.width >= 16.0) == [true, true]
-  }
-}

@@ -46,7 +46,8 @@ test "a nudge goes back to where the snail went astray, and cuts only what's on 
   expect board.trails[bertie] == squares("130 top, 130 right, 120 right")
 }
 
-// This follows the ticket's words, on plain lists.
+// A slow model of a nudge, on plain lists. The snail backs up until it's on the way, and takes the
+// next three squares of that. Any trail that's on those squares backs off them.
 fn nudged(take trails: List<List<Square>>, snail: Int, way: [Square]) -> List<List<Square>> {
   while not way.starts_with(trails[snail]) { _ = trails[snail].pop() }
   next = way[trails[snail].size..min(trails[snail].size + 3, way.size)]
