@@ -2,7 +2,7 @@
 import math { pi }
 import test_tabs { css, wait }
 import vectors { vec2 }
-import ./first_parcel { bertie_stamp }
+import ./first_parcel { basil_still_to_go, basil_way, bertie_stamp }
 import ./player { Player, blue, stamp_corner }
 import ./rules/samples { square }
 import ./scene/pose { about, direction }
@@ -31,6 +31,26 @@ test "an arrow doesn't take a snail across taut string to its own trail" {
   player.tab.press("down")
   expect player.roster()[0] == "3 steps"
   expect player.remark() == "Poppy can't get under taut string. Look for a slack loop."
+}
+
+test "while the parcel is unwrapped, the keys neither make a move nor choose a snail" {
+  player = Player.with_save(basil_still_to_go)
+  player.drag(basil_way)
+  for key in ["g", "h", "b", "n", "ctrl+z"] {
+    player.tab.press(key)
+    player.expect_delivered(37)
+    expect not player.is_helped()
+  }
+
+  player.tab.click("Wrap it up")
+  expect player.chosen() == "Basil"
+}
+
+test "a key that ends the solving drag finds the parcel unwrapped, and does no more" {
+  player = Player.with_save(basil_still_to_go)
+  player.hold(basil_way)
+  player.tab.press(each("h", "ctrl+z"))
+  player.expect_delivered(37)
 }
 
 test "Turn over shows the stamp that's underneath" {

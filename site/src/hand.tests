@@ -181,7 +181,7 @@ test "wherever a snail's shell shows, a press picks that snail and changes no tr
 
         // The touch is broken off, since a tap could turn the parcel.
         player.tab.finger_down(css("canvas"), point.x, point.y)
-        expect player.tab.texts(css(".snail[aria-pressed=true] b")) == [character(snail).title]
+        expect player.chosen() == character(snail).title
         player.tab.cancel_touch()
         presses += 1
       }

@@ -1,4 +1,4 @@
-import test_tabs
+import test_tabs { css }
 import ./first_parcel { poppy_way }
 import ./player { Player }
 
@@ -14,4 +14,16 @@ test "the docket counts the steps, the snails home and the bare squares" {
   player.drag(poppy_way[2..])
   expect player.roster() == ["home", "waiting", "waiting"]
   expect player.tally() == ["1 of 3", "47"]
+}
+
+test "each snail's stamp in the list has its color" {
+  tab = Player(number: 12).tab
+  fills = List.filled_by(8, i => {
+    tab.attribute(css(".roster li:nth-child({i + 1}) rect:not(.teeth)"), "fill") else "none"
+  })
+
+  expect fills == [
+    "rgb(221 54 64)", "rgb(36 104 221)", "rgb(29 154 78)", "rgb(140 70 214)", "rgb(255 214 46)",
+    "rgb(44 198 220)", "rgb(250 127 192)", "rgb(69 66 90)",
+  ]
 }

@@ -1,10 +1,10 @@
 // What counts as one move, and how Undo takes it back.
 import json
 import test_tabs { css }
-import ./first_parcel { basil_still_to_go, poppy_way }
+import ./first_parcel { basil_still_to_go, basil_way, poppy_way }
 import ./making/recipes
 import ./player { Player }
-import ./rules/samples { poppy }
+import ./rules/samples { basil, poppy }
 
 with test_tabs
 
@@ -27,6 +27,42 @@ test "Undo in the middle of a drag ends that drag" {
   player.point_at(poppy_way[1])
   player.tab.pointer_up()
   expect player.roster() == ["waiting", "waiting", "waiting"]
+}
+
+test "H in the middle of a drag ends that drag, and is a move of its own" {
+  player = Player()
+  player.hold(poppy_way[..3])
+  player.tab.press("h")
+  player.point_at(poppy_way[3])
+  player.tab.pointer_up()
+  expect player.roster()[poppy] == "home" and player.tally()[1] == "37"
+  expect player.remark() == "Poppy has sniffed out a way that leaves room for the rest."
+  player.tab.click("Undo")
+  expect player.roster()[poppy] == "2 steps" and player.tally()[1] == "51"
+  expect player.remark().starts_with("Drag Poppy")
+  player.tab.click("Undo")
+  expect player.tally()[1] == "53" and player.tab.is_disabled("Undo") and player.is_helped()
+}
+
+test "a drag that comes back to its start is no move, and saves nothing" {
+  player = Player()
+  player.hold(poppy_way[..3])
+  expect player.tally()[1] == "51"
+  for square in poppy_way[..2].reversed() { player.point_at(square) }
+  player.tab.pointer_up()
+  expect player.tally()[1] == "53" and player.saved_text() is none
+  expect player.tab.is_disabled("Undo") and player.tab.is_disabled("Start over")
+}
+
+test "a drag that reaches the last stamp and backs off delivers nothing" {
+  player = Player.with_save(basil_still_to_go)
+  player.hold(basil_way)
+  expect player.tally()[0] == "3 of 3"
+  player.point_at(basil_way[1])
+  player.tab.pointer_up()
+  expect player.tally() == ["2 of 3", "38"] and player.roster()[basil] == "1 step"
+  expect player.receipt() == [] and player.eighth_button() == []
+  expect player.postbag()[0] == "On its way"
 }
 
 test "Undo reaches back past 200 steps, to the trails from before Start over" {

@@ -243,6 +243,9 @@ pub fn Player.tally(self) -> List<Text> { @tab.texts(css(".tally dd")) }
 // How each snail is getting on.
 pub fn Player.roster(self) -> List<Text> { @tab.texts(css(".roster small")) }
 
+// The name of the snail that's being led.
+pub fn Player.chosen(self) -> Text { @tab.texts(css(".snail[aria-pressed=true] b")).join(", ") }
+
 pub fn Player.is_helped(self) -> Bool { @tab.is_visible("Helped") }
 
 // The postmarks on the receipt.

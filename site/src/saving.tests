@@ -1,6 +1,6 @@
 // What lasts through a reload, and what happens when a save is old, damaged or can't be written.
-import test_tabs
-import ./first_parcel { poppy_way, short_delivery }
+import test_tabs { css }
+import ./first_parcel { basil_still_to_go, basil_way, poppy_way, short_delivery }
 import ./old_saves { save_from_before_nudge, save_from_before_put_back, save_from_first_version }
 import ./player { Player }
 import ./rules/samples { poppy }
@@ -22,6 +22,19 @@ test "a move that's undone stays undone after a reload" {
   for key in ["left", "left", "ctrl+z"] { player.tab.press(key) }
   player.tab.reload()
   expect player.tally() == ["0 of 3", "52"]
+}
+
+test "a delivery is saved as just this text, and so is starting over after it" {
+  player = Player.with_save(basil_still_to_go)
+  player.drag(basil_way)
+  for key in ["g", "h", "b", "n", "ctrl+z"] { player.tab.press(key) }
+  player.tab.click("Wrap it up")
+  trails = "[[2,2,3,3,3,3],[0,1,1,0,1,1,2,3],[2,2]]"
+  marks = `{"current":1,"entries":[[1,{"mark":"delivered","unaided":"delivered",`
+  best = `"best":{"trails":` + trails + `,"is_helped":false}}]]}`
+  expect player.saved_text() == marks + `"trails":` + trails + `,"is_helped":false,` + best
+  player.tab.click("Start over")
+  expect player.saved_text() == marks + `"trails":[],"is_helped":false,` + best
 }
 
 // The page makes its parcels in JavaScript, where the tests in making/ don't run.
@@ -70,6 +83,16 @@ test "one unreadable value in a save doesn't cost the other parcels' progress" {
   expect player.tab.stored(:local, "progress.replaced") == damaged
   player.tab.reload()
   expect player.postbag()[..3] == ["First class", "Delivered", "4 snails"]
+}
+
+test "a save that's cut short begins the game afresh, and is set aside at the first move" {
+  cut_short = basil_still_to_go[..40]
+  player = Player.with_save(cut_short)
+  expect player.tab.texts(css("hgroup")) == ["Parcel 1 For Mrs. Thimble"]
+  expect player.tally()[1] == "53" and player.tab.stored(:local, "progress.unread") is none
+  player.tab.press("left")
+  expect player.roster()[poppy] == "1 step" and player.tally()[1] == "52"
+  expect player.tab.stored(:local, "progress.unread") == cut_short
 }
 
 test "the game goes on if what's saved is damaged, or nothing can be saved" {

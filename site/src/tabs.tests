@@ -1,7 +1,7 @@
 // Several tabs on one save. A tab that's frozen misses what the others save meanwhile.
 import json
 import test_tabs
-import ./first_parcel { basil_way, poppy_way, short_delivery }
+import ./first_parcel { basil_still_to_go, basil_way, poppy_way, short_delivery }
 import ./old_saves { save_from_before_nudge, save_from_before_put_back, save_from_first_version }
 import ./player { Player }
 import ./rules/samples { basil, poppy, walked }
@@ -87,6 +87,15 @@ test "a tab that missed a save of its parcel shows those trails, and doesn't sav
   player.tab.click(each("Start over", "Undo"))
   expect player.tally() == ["2 of 3", "9"]
   expect player.saved_text() == saved
+}
+
+test "a missed save replaces a step, a hint or a nudge, and Ctrl+Z finds it with nothing to undo" {
+  player = Player()
+  player.store_text(basil_still_to_go, is_heard: false)
+  player.tab.press(each("left", "h", "g", "ctrl+z"))
+  expect player.tally() == ["2 of 3", "39"] and player.tab.is_disabled("Undo")
+  expect player.saved_text() == basil_still_to_go and not player.is_helped()
+  expect player.remark() == "Poppy is home. Pick another snail."
 }
 
 test "a tab that missed another's help can't finish unaided, though the trails are the same" {
