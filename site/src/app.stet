@@ -84,11 +84,7 @@ view SnailName(snail: Int) {
 
   <span class="name">
     <svg viewBox="-12 -12 24 24" aria-hidden="true">
-      <path
-        d={@who.emblem}
-        fill="rgb({@who.color >> 16} {(@who.color >> 8) & 0xff} {@who.color & 0xff})"
-        stroke={@who.ink}
-      />
+      <path d={@who.emblem} fill={@who.fill} stroke={@who.ink}/>
     </svg>
     {@who.title}
   </span>

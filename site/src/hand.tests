@@ -177,7 +177,7 @@ test "wherever a snail's shell shows, a press picks that snail and changes no tr
     for way in compass {
       for snail in board.snails() {
         point = player.shell_on(board.head(snail)) + way * 0.15 * player.lens.scale
-        if not player.sees_at(point, character(snail).color) { continue }
+        if not player.sees_at(point, character(snail).color()) { continue }
 
         // The touch is broken off, since a tap could turn the parcel.
         player.tab.finger_down(css("canvas"), point.x, point.y)

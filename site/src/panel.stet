@@ -73,13 +73,7 @@ view SnailButton(snail: Int) {
   >
     <svg viewBox="-20 -20 40 40" aria-hidden="true">
       <rect class="teeth" x="-17" y="-17" width="34" height="34"/>
-      <rect
-        x="-13.5"
-        y="-13.5"
-        width="27"
-        height="27"
-        fill="rgb({@who.color >> 16} {(@who.color >> 8) & 0xff} {@who.color & 0xff})"
-      />
+      <rect x="-13.5" y="-13.5" width="27" height="27" fill={@who.fill}/>
       <path d={@who.emblem} fill={@who.ink}/>
     </svg>
     <b>{@who.title}</b>

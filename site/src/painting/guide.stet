@@ -29,7 +29,7 @@ pub fn Guide.mark_square(self, pen: Pen, square: Square, seconds: F64) {
     pen.fill_rect(-0.47, -0.47, 0.94, 0.94)
   } else if @steps.has(square) {
     trace_circle(pen, vec2(0.0, 0.0), 0.13 + 0.015 * (seconds * 4.0).sin())
-    stroke_with(pen, lit(@who.color, 0.9), 0.045)
+    stroke_with(pen, lit(@who.color(), 0.9), 0.045)
   }
 }
 
@@ -39,7 +39,7 @@ pub fn Guide.mark_hidden_stamp(self, pen: Pen, lens: Lens, squares: [Square]) {
   if @head == @stamp or lens.pick(squares, center) == @stamp { return }
   pen.save()
   pen.global_alpha = 0.45
-  dot(pen, center, 0.2 * lens.scale, lit(@who.color, 1.0))
+  dot(pen, center, 0.2 * lens.scale, lit(@who.color(), 1.0))
   pen.global_alpha = 0.8
   pen.set_line_dash([4, 4])
   stroke_with(pen, "white", 2.0)

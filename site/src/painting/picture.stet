@@ -60,7 +60,7 @@ pub fn Picture.snail_at(self, point: Point) -> Int? {
 
 fn Picture.paint_flourishes(self, pen: Pen) {
   for snail, track in @scene.tracks {
-    sheet.paint_bridges(pen, @lens, @poses, track, character(snail).color)
+    sheet.paint_bridges(pen, @lens, @poses, track, character(snail).color())
   }
 
   sheet.paint_sparkles(pen, @lens, @poses, @scene, @seconds)
@@ -104,7 +104,7 @@ fn Picture.smears(self) -> Map<Int, Smear> {
     for i, stretch in track {
       reached = @distances[snail] - F64(i) + 0.5
       if reached <= 0.0 { break }
-      color = character(snail).color
+      color = character(snail).color()
       smears[stretch.patch] = Smear { color, bend: stretch.bend, is_start: i == 0, reached }
     }
   }

@@ -16,7 +16,7 @@ pub fn paint_stamp(pen: Pen, owner: Character, light: F64) {
   pen.close_path()
   stroke_with(pen, "rgb(70 40 10 / 0.3)", 0.03)
   fill_with(pen, lit(white_paper, light))
-  pen.fill_style = lit(owner.color, light)
+  pen.fill_style = lit(owner.color(), light)
   pen.fill_rect(-0.29, -0.29, 0.58, 0.58)
   paint_emblem(pen, owner, vec2(0.0, 0.0), 0.2)
   pen.restore()

@@ -85,14 +85,15 @@ fn Figure.paint_shell(self, pen: Pen) {
   (center, radius) = (@project(shell_center), shell_radius * @lens.scale)
   glint = center - vec2(0.35, 0.45) * radius
   gloss = pen.create_radial_gradient(glint.x, glint.y, 0, center.x, center.y, radius)
-  gloss.add_color_stop(0, lit(@character.color, 1.5))
-  gloss.add_color_stop(0.6, lit(@character.color, 1.05))
-  gloss.add_color_stop(1, lit(@character.color, 0.8))
+  color = @character.color()
+  gloss.add_color_stop(0, lit(color, 1.5))
+  gloss.add_color_stop(0.6, lit(color, 1.05))
+  gloss.add_color_stop(1, lit(color, 0.8))
   trace_circle(pen, center, radius)
   pen.fill_style = gloss
   pen.fill()
-  stroke_with(pen, lit(@character.color, 0.45), outline_width * 1.3 * @lens.scale)
-  line(pen, @whorl(center, radius), lit(@character.color, 0.55), outline_width * 1.3 * @lens.scale)
+  stroke_with(pen, lit(color, 0.45), outline_width * 1.3 * @lens.scale)
+  line(pen, @whorl(center, radius), lit(color, 0.55), outline_width * 1.3 * @lens.scale)
   paint_emblem(pen, @character, center, radius * 0.42)
 }
 

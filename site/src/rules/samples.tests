@@ -95,8 +95,8 @@ fn blunder_home(edit board: Board, snail: Int, edit rng: Rng) {
   }
 }
 
-// Squares by name, such as "212 top, 212 front". A name is the x, y and z of the square's cube, with
-// one digit for each, and then its side.
+// Squares by name, such as "212 top, 212 front". A name is the x, y and z of the square's cube,
+// with one digit for each, and then its side.
 pub fn squares(names: Str) -> List<Square> {
   names.split_text(", ").list().map(name => {
     [x, y, z] = [0, 1, 2].map(i => Int(name[i] - '0')) else panic("there are three")
