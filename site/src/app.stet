@@ -4,31 +4,16 @@ import widgets/shortcuts
 import ./commands
 import ./help { Help }
 import ./panel { Panel }
-import ./play
 import ./postbag { Postbag }
 import ./presses
+import ./remark { Remark }
 import ./sound
 import ./stage { Stage }
 import ./toolbar { Toolbar }
-import ./village { character }
-import ./words { Phrase }
 
 var keyboard = shortcuts.Listener()
 var shows_postbag = false
 var shows_help = false
-
-live warning = words.warning(play.board, play.cut_off_snails, play.chosen)
-
-live caption: List<Phrase> = if play.is_unwrapped {
-  [:plain(words.verdict(play.bare_count))]
-} else {
-  match (play.remark, @warning) {
-    (some(:excuse(excuse)), _) => [:plain(excuse)]
-    (_, some(phrases)) => phrases
-    (some(:news(news)), none) => [:plain(news)]
-    (none, none) => [:plain(words.advice(play.board, play.chosen))]
-  }
-}
 
 fn close_dialog() {
   @shows_postbag = false
@@ -59,33 +44,10 @@ view Page() {
     <Panel/>
     <div class="stage">
       <Stage/>
-      <p class="remark" role="status"><Caption/></p>
+      <Remark/>
       <Toolbar/>
     </div>
     if @shows_postbag { <Postbag on.close={close_dialog()}/> }
     if @shows_help { <Help on.close={close_dialog()}/> }
   </main>
-}
-
-view Caption() {
-  <span>
-    for i, phrase in @caption key i {
-      match phrase {
-        :plain(text) => "{text}"
-        :name(snail) => <SnailName snail={snail}/>
-      }
-    }
-  </span>
-}
-
-// On a phone the list has no names, so the emblem is what tells a newcomer who's meant.
-view SnailName(snail: Int) {
-  live who = character(snail)
-
-  <span class="name">
-    <svg viewBox="-12 -12 24 24" aria-hidden="true">
-      <path d={@who.emblem} fill={@who.fill} stroke={@who.ink}/>
-    </svg>
-    {@who.title}
-  </span>
 }

@@ -4,7 +4,7 @@ import extra/undo
 import ./making/puzzle { Puzzle }
 import ./making/recipes { ParcelNumber }
 import ./progress { Position, Progress }
-import ./rules/board { Board }
+import ./rules/board { Board, Refusal }
 import ./rules/cut_off
 import ./rules/grid { Square }
 import ./rules/hint
@@ -12,8 +12,11 @@ import ./rules/leading
 import ./scene/camera { Camera }
 import ./scene/sight { is_in_view }
 import ./sound
-import ./village { character }
-import ./words { Remark }
+
+pub type Aid = nudge | hint
+
+// What has just happened to the chosen snail. A step isn't said to be refused once the snail is home.
+pub type News = refused(Refusal) | arrived | helped(Aid)
 
 live saved = storage.slot(
   "progress",
@@ -31,8 +34,8 @@ pub var board = @progress.restore(@number, @puzzle.solution)
 // The snail that's being led.
 pub var chosen = first_to_lead(@board)
 
-// This is about the latest step, and is none if there's nothing to say.
-pub var remark: Remark? = none
+// This is none after an ordinary step.
+pub var news: News? = none
 
 // A parcel is unwrapped by the move that solves it, and can't be played until it's wrapped again.
 pub var is_unwrapped = false
@@ -97,7 +100,7 @@ fn save_trails(brings_help: Bool) {
 
 pub fn choose(snail: Int) {
   @chosen = snail
-  @remark = none
+  @news = none
 }
 
 // This is part of a move, which goes on until `end_move`.
@@ -105,7 +108,7 @@ pub fn lead_to(square: Square) {
   begin_move()
   from = @head
   refusal = leading.lead(edit @board, @chosen, square)
-  @remark = words.about_step(@board, @chosen, refusal)
+  @news = if @board.is_home(@chosen) { :arrived } else { refusal.map(why => News.refused(why)) }
   if @head == from { return }
   if @board.is_home(@chosen) { sound.arrival() } else { sound.step(@board.trails[@chosen].size) }
 }
@@ -113,7 +116,7 @@ pub fn lead_to(square: Square) {
 // This is part of a move too. It reaches any square of the chosen snail's trail, however far.
 pub fn back_up_to(square: Square) {
   begin_move()
-  if leading.back_up(edit @board, @chosen, square) { @remark = none }
+  if leading.back_up(edit @board, @chosen, square) { @news = none }
 }
 
 fn begin_move() {
@@ -136,7 +139,7 @@ pub fn unwrap() {
 
 pub fn wrap_again() {
   @is_unwrapped = false
-  @remark = none
+  @news = none
 }
 
 pub fn undo_move() {
@@ -144,7 +147,7 @@ pub fn undo_move() {
   var position = Position { board: @board, is_helped: @is_helped }
   if not @history.undo(edit position) { return }
   @board = position.board
-  @remark = none
+  @news = none
   save_trails(position.is_helped)
 }
 
@@ -152,7 +155,7 @@ pub fn take_hint() {
   @chosen = hint.snail_to_help(@board, @puzzle.solution, @chosen) else return
   begin_move()
   hint.help(edit @board, @puzzle.solution, @chosen)
-  @remark = :news("{character(@chosen).title} has sniffed out a way that leaves room for the rest.")
+  @news = :helped(:hint)
   end_move(brings_help: true)
 }
 
@@ -160,7 +163,7 @@ pub fn take_nudge() {
   @chosen = hint.snail_to_help(@board, @puzzle.solution, @chosen) else return
   begin_move()
   hint.nudge(edit @board, @puzzle.solution, @chosen)
-  @remark = :news("{character(@chosen).title} has sniffed out the next few squares.")
+  @news = :helped(:nudge)
   end_move(brings_help: true)
 }
 
@@ -171,13 +174,13 @@ pub fn put_back() {
   best = @best_delivery else return
   begin_move()
   @board = best.board
-  @remark = none
+  @news = none
   end_move(brings_help: best.is_helped)
 }
 
 // This is a move even on bare paper, where all that it clears is the help.
 pub fn start_over() {
-  @remark = none
+  @news = none
   begin_move()
   catch_up()
   before = @before_move.take() else return

@@ -4,8 +4,8 @@ import widgets/dialog { Dialog }
 import ./commands
 import ./making/recipes { ParcelNumber, last_parcel, recipe_for, round_size }
 import ./play
+import ./progress { Mark }
 import ./village
-import ./words
 
 const round_count = last_parcel / round_size
 
@@ -60,7 +60,7 @@ pub view Postbag(on.close) {
 view Ticket(number: ParcelNumber, may_take_focus: Bool, on.pick) {
   live villager = village.addressee(number)
   live mark = play.progress.mark(number)
-  live label = words.postmarks(@mark, play.progress.unaided(number))
+  live label = postmark_words(@mark, play.progress.unaided(number))
 
   <button
     class="plain ticket"
@@ -79,4 +79,13 @@ view Ticket(number: ParcelNumber, may_take_focus: Bool, on.pick) {
       if @mark == :waiting { "{recipe_for(number).snail_count} snails" } else { {@label} }
     </small>
   </button>
+}
+
+fn postmark_words(best: Mark, unaided: Mark) -> Text {
+  if not unaided.is_earned() { return best.label }
+  if unaided == best {
+    "{best.label}, unaided"
+  } else {
+    "{best.label}, {unaided.label.lower_ascii()} unaided"
+  }
 }
