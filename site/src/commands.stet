@@ -3,7 +3,7 @@ import widgets/shortcuts { Command }
 import ./hand
 import ./making/recipes { ParcelNumber }
 import ./motion
-import ./play
+import ./play { Aid }
 import ./presses
 import ./scene/sight { Arrow }
 
@@ -17,8 +17,7 @@ pub type Deed =
   | zoom_in
   | zoom_out
   | undo
-  | nudge
-  | hint
+  | ask_for(Aid)
   | start_over
   | put_back
   | unwrap
@@ -36,8 +35,8 @@ pub const listed: List<Command<Deed>> = [
   Command { id: :zoom_in, label: "Zoom in", keys: "plus" },
   Command { id: :zoom_out, label: "Zoom out", keys: "-" },
   Command { id: :undo, label: "Undo", keys: "mod+z" },
-  Command { id: :nudge, label: "Nudge", keys: "g" },
-  Command { id: :hint, label: "Hint", keys: "h" },
+  Command { id: :ask_for(:nudge), label: "Nudge", keys: "g" },
+  Command { id: :ask_for(:hint), label: "Hint", keys: "h" },
   Command { id: :put_back, label: "Put back", keys: "b" },
 ]
 
@@ -66,12 +65,8 @@ pub fn run(deed: Deed) {
     :zoom_in => motion.zoom_by(zoom_step)
     :zoom_out => motion.zoom_by(1.0 / zoom_step)
     :undo => play.undo_move()
-    :nudge => {
-      play.take_nudge()
-      motion.show_snail()
-    }
-    :hint => {
-      play.take_hint()
+    :ask_for(aid) => {
+      play.take_aid(aid)
       motion.show_snail()
     }
     :start_over => play.start_over()
@@ -96,6 +91,6 @@ fn call(snail: Int) {
 fn crawl(arrow: Arrow) {
   heading = sight.heading_of(arrow, motion.rig.goal, play.head.side)
   play.lead_to(play.board.parcel.shape.across(play.head, heading))
-  play.end_move()
+  play.end_lead()
   motion.show_snail()
 }

@@ -83,7 +83,7 @@ pub fn let_go() {
   @grip = :idle
   peek.stop()
   if motion.is_wrapped { motion.straighten() }
-  play.end_move()
+  play.end_lead()
 }
 
 // A tap on a stamp calls its own snail, and a tap on bare paper calls the chosen one.

@@ -1,4 +1,7 @@
 // The parcel that's being played, and the moves on it.
+//
+// A move is all that's done in one drag, or by one key or button. Each has the same three steps: it
+// calls `begin_move`, changes the board, and calls `end_move`, which alone saves it.
 import storage
 import extra/undo
 import ./making/puzzle { Puzzle }
@@ -15,8 +18,12 @@ import ./sound
 
 pub type Aid = nudge | hint
 
-// What has just happened to the chosen snail. A step isn't said to be refused once the snail is home.
+// What has just happened to the chosen snail. A step isn't said to be refused once the snail is
+// home.
 pub type News = refused(Refusal) | arrived | helped(Aid)
+
+// A `lay` is any move that lays or shortens trails: a lead, a hint, a nudge or Put back.
+type MoveKind = lay(brings_help: Bool) | undo(brings_help: Bool) | start_over
 
 live saved = storage.slot(
   "progress",
@@ -40,7 +47,7 @@ pub var news: News? = none
 // A parcel is unwrapped by the move that solves it, and can't be played until it's wrapped again.
 pub var is_unwrapped = false
 
-// A move is all that's done in one drag, or by one key or button, and Undo takes it back whole.
+// The board that the move under way began on. It's none between moves.
 var before_move: Board? = none
 var history = undo.History<Position>.new(max_steps: 2000)
 
@@ -76,6 +83,7 @@ fn first_to_lead(fresh: Board) -> Int {
   (in_view + waiting).first() else 0
 }
 
+// This drops any move that's under way, and all that Undo could have taken back.
 fn load_trails() {
   @board = @progress.restore(@number, @puzzle.solution)
   @before_move = none
@@ -83,53 +91,19 @@ fn load_trails() {
   wrap_again()
 }
 
-// A move isn't saved until it ends, so the save is compared with the board that it began on.
+// If another tab has changed this parcel's trails, they replace this one's. A move isn't saved
+// until it ends, so the save is compared with the board that it began on.
 fn follow_other_tab() {
   last_saved = @before_move else @board
   if @progress.restore(@number, @puzzle.solution).trails != last_saved.trails { load_trails() }
 }
 
-// A tab that was frozen may have missed a save. If that changed this parcel, the newer trails
-// replace the move that's under way, which was made on stale ones.
+// A tab that was frozen may have missed a save. If so, this runs `follow_other_tab` at once.
 fn catch_up() { @saved.read_again() }
-
-fn save_trails(brings_help: Bool) {
-  (played, trails) = (@number, @board)
-  @saved.change(it => it.record(played, trails, brings_help: brings_help))
-}
 
 pub fn choose(snail: Int) {
   @chosen = snail
   @news = none
-}
-
-// This is part of a move, which goes on until `end_move`.
-pub fn lead_to(square: Square) {
-  begin_move()
-  from = @head
-  refusal = leading.lead(edit @board, @chosen, square)
-  @news = if @board.is_home(@chosen) { :arrived } else { refusal.map(why => News.refused(why)) }
-  if @head == from { return }
-  if @board.is_home(@chosen) { sound.arrival() } else { sound.step(@board.trails[@chosen].size) }
-}
-
-// This is part of a move too. It reaches any square of the chosen snail's trail, however far.
-pub fn back_up_to(square: Square) {
-  begin_move()
-  if leading.back_up(edit @board, @chosen, square) { @news = none }
-}
-
-fn begin_move() {
-  if @before_move is none { @before_move = @board }
-}
-
-pub fn end_move(brings_help: Bool = false) {
-  catch_up()
-  before = @before_move.take() else return
-  if before.trails == @board.trails { return }
-  @history.record(Position { board: before, is_helped: @is_helped })
-  save_trails(brings_help)
-  unwrap()
 }
 
 pub fn unwrap() {
@@ -142,50 +116,99 @@ pub fn wrap_again() {
   @news = none
 }
 
-pub fn undo_move() {
+// A drag calls this at each step, and only the first call counts.
+fn begin_move() {
+  if @before_move is none { @before_move = @board }
+}
+
+fn end_move(kind: MoveKind) {
   catch_up()
-  var position = Position { board: @board, is_helped: @is_helped }
-  if not @history.undo(edit position) { return }
-  @board = position.board
-  @news = none
-  save_trails(position.is_helped)
-}
 
-pub fn take_hint() {
-  @chosen = hint.snail_to_help(@board, @puzzle.solution, @chosen) else return
-  begin_move()
-  hint.help(edit @board, @puzzle.solution, @chosen)
-  @news = :helped(:hint)
-  end_move(brings_help: true)
-}
-
-pub fn take_nudge() {
-  @chosen = hint.snail_to_help(@board, @puzzle.solution, @chosen) else return
-  begin_move()
-  hint.nudge(edit @board, @puzzle.solution, @chosen)
-  @news = :helped(:nudge)
-  end_move(brings_help: true)
-}
-
-// It catches up before the move begins, since another tab may have made a better delivery.
-pub fn put_back() {
-  catch_up()
-  if @board.is_solved() { return }
-  best = @best_delivery else return
-  begin_move()
-  @board = best.board
-  @news = none
-  end_move(brings_help: best.is_helped)
-}
-
-// This is a move even on bare paper, where all that it clears is the help.
-pub fn start_over() {
-  @news = none
-  begin_move()
-  catch_up()
+  // There's nothing to save if no move began, or if another tab's trails have replaced it.
   before = @before_move.take() else return
+  match kind {
+    :lay(brings_help) => {
+      if before.trails == @board.trails { return }
+      remember_for_undo(before)
+      save_trails(brings_help)
+      unwrap()
+    }
+    :undo(brings_help) => save_trails(brings_help)
+
+    // This is a move even on bare paper, where all that it clears is the help.
+    :start_over => {
+      remember_for_undo(before)
+      save_fresh_start()
+    }
+  }
+}
+
+fn remember_for_undo(take before: Board) {
   @history.record(Position { board: before, is_helped: @is_helped })
-  @board = @board.cleared()
+}
+
+fn save_trails(brings_help: Bool) {
+  (played, trails) = (@number, @board)
+  @saved.change(it => it.record(played, trails, brings_help: brings_help))
+}
+
+fn save_fresh_start() {
   (played, cleared) = (@number, @board)
   @saved.change(it => it.start_over(played, cleared))
+}
+
+// This and `back_up_to` are steps of one move, which goes on until `end_lead`.
+pub fn lead_to(square: Square) {
+  begin_move()
+  from = @head
+  refusal = leading.lead(edit @board, @chosen, square)
+  @news = if @board.is_home(@chosen) { :arrived } else { refusal.map(why => News.refused(why)) }
+  if @head == from { return }
+  if @board.is_home(@chosen) { sound.arrival() } else { sound.step(@board.trails[@chosen].size) }
+}
+
+// This reaches any square of the chosen snail's trail, however far.
+pub fn back_up_to(square: Square) {
+  begin_move()
+  if leading.back_up(edit @board, @chosen, square) { @news = none }
+}
+
+pub fn end_lead() { end_move(:lay(brings_help: false)) }
+
+pub fn take_aid(aid: Aid) {
+  @chosen = hint.snail_to_help(@board, @puzzle.solution, @chosen) else return
+  begin_move()
+  match aid {
+    :hint => hint.help(edit @board, @puzzle.solution, @chosen)
+    :nudge => hint.nudge(edit @board, @puzzle.solution, @chosen)
+  }
+
+  @news = :helped(aid)
+  end_move(:lay(brings_help: true))
+}
+
+pub fn start_over() { move_to(@board.cleared(), :start_over) }
+
+// Undo and Put back also catch up before they begin, since another tab's save changes what there is
+// to bring back.
+pub fn undo_move() {
+  catch_up()
+  var earlier = Position { board: @board, is_helped: @is_helped }
+  if not @history.undo(edit earlier) { return }
+  move_to(earlier.board, :undo(brings_help: earlier.is_helped))
+}
+
+pub fn put_back() {
+  catch_up()
+  if @can_put_back and @best_delivery is some(best) {
+    move_to(best.board, :lay(brings_help: best.is_helped))
+  }
+}
+
+// A move that replaces every trail at once.
+fn move_to(take wanted: Board, kind: MoveKind) {
+  begin_move()
+  @board = wanted
+  @news = none
+  end_move(kind)
 }

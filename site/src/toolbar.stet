@@ -18,10 +18,10 @@ view ParcelTools() {
   <Tool deed={:flip} label="Turn over"><Icon name={icons.arrow_down_up}/></Tool>
   <Tool deed={:spin_right} label="Turn right"><Icon name={icons.rotate_ccw}/></Tool>
   <Tool deed={:undo} label="Undo" is_enabled={play.can_undo}><Icon name={icons.undo_2}/></Tool>
-  <Tool deed={:nudge} label="Nudge" is_enabled={play.can_hint}>
+  <Tool deed={:ask_for(:nudge)} label="Nudge" is_enabled={play.can_hint}>
     <Icon name={icons.footprints}/>
   </Tool>
-  <Tool deed={:hint} label="Hint" is_enabled={play.can_hint}><Icon name={icons.lightbulb}/></Tool>
+  <Tool deed={:ask_for(:hint)} label="Hint" is_enabled={play.can_hint}><Icon name={icons.lightbulb}/></Tool>
   <Tool deed={:start_over} label="Start over" is_enabled={play.can_start_over}>
     <Icon name={icons.eraser}/>
   </Tool>
