@@ -1,4 +1,4 @@
-// What the buttons and the keys do.
+// What the buttons and the keys do, and when each is allowed.
 import widgets/shortcuts { Command }
 import ./hand
 import ./making/recipes { ParcelNumber }
@@ -48,13 +48,38 @@ pub const all: List<Command<Deed>> = listed + [
 
 const zoom_step = 1.4
 
-pub fn run(deed: Deed) {
-  // Without its button, B mustn't even end a drag.
-  if deed == :put_back and not play.can_put_back { return }
+pub type Standing =
+  | ready
+  | idle  // Its button is disabled. Its key goes ahead, since ending a drag may give it work to do.
+  | locked  // The parcel is unwrapped. It has no button, and its key only ends a drag.
+  | absent  // It has no button, and its key doesn't even end a drag.
 
-  // A key can come in the middle of a drag.
+// When each deed is allowed. The toolbar and `run` both go by this.
+pub fn standing(deed: Deed) -> Standing {
+  match deed {
+    :crawl(_) | :zoom_in | :zoom_out => :ready
+    :wrap_again => if play.is_unwrapped { :ready } else { :absent }
+    :put_back => if play.can_put_back { :ready } else { :absent }
+
+    // All the rest are for a wrapped parcel.
+    _ if play.is_unwrapped => :locked
+    :call(_) | :call_next | :spin_left | :spin_right | :flip => :ready
+    :undo => if play.can_undo { :ready } else { :idle }
+    :ask_for(_) => if play.can_hint { :ready } else { :idle }
+    :start_over => if play.can_start_over { :ready } else { :idle }
+    :unwrap => if play.board.is_solved() { :ready } else { :absent }
+  }
+}
+
+pub fn run(deed: Deed) {
+  if standing(deed) == :absent { return }
+
+  // A key can come in the middle of a drag. Ending that may solve the parcel, so this asks again.
   hand.let_go()
-  if play.is_unwrapped and deed is not :wrap_again | :zoom_in | :zoom_out | :crawl(_) { return }
+  if standing(deed) is :ready | :idle { carry_out(deed) }
+}
+
+fn carry_out(deed: Deed) {
   match deed {
     :call(snail) => call(snail)
     :call_next => call((play.chosen + 1) % play.board.trails.size)

@@ -1,7 +1,8 @@
 // The parcel that's being played, and the moves on it.
 //
 // A move is all that's done in one drag, or by one key or button. Each has the same three steps: it
-// calls `begin_move`, changes the board, and calls `end_move`, which alone saves it.
+// calls `begin_move`, changes the board, and calls `end_move`, which alone saves it. When the
+// player may ask for one is for `commands.standing` to say.
 import storage
 import extra/undo
 import ./making/puzzle { Puzzle }
