@@ -37,7 +37,7 @@ pub live progress = @saved.value
 
 pub var number: ParcelNumber = @progress.current
 var puzzle = Puzzle.numbered(@number)
-pub var board = @progress.restore(@number, @puzzle.solution)
+pub var board = @progress.restore(@number, @puzzle.solution.parcel)
 
 // The snail that's being led.
 pub var chosen = first_to_lead(@board)
@@ -61,7 +61,7 @@ pub live can_undo = @history.can_undo()
 pub live is_helped = @progress.is_helped(@number)
 pub live can_start_over = @is_helped or @board.trails.any(trail => trail.size > 1)
 pub live can_put_back = not @board.is_solved() and @best_delivery is not none
-live best_delivery = @progress.best_delivery(@number, @puzzle.solution)
+live best_delivery = @progress.best_delivery(@number, @puzzle.solution.parcel)
 
 pub fn open(wanted: ParcelNumber) {
   @saved.change(it => it.turn_to(wanted))
@@ -86,7 +86,7 @@ fn first_to_lead(fresh: Board) -> Int {
 
 // This drops any move that's under way, and all that Undo could have taken back.
 fn load_trails() {
-  @board = @progress.restore(@number, @puzzle.solution)
+  @board = @progress.restore(@number, @puzzle.solution.parcel)
   @before_move = none
   @history.clear()
   wrap_again()
@@ -96,7 +96,7 @@ fn load_trails() {
 // until it ends, so the save is compared with the board that it began on.
 fn follow_other_tab() {
   last_saved = @before_move else @board
-  if @progress.restore(@number, @puzzle.solution).trails != last_saved.trails { load_trails() }
+  if @progress.restore(@number, @puzzle.solution.parcel).trails != last_saved.trails { load_trails() }
 }
 
 // A tab that was frozen may have missed a save. If so, this runs `follow_other_tab` at once.
@@ -154,8 +154,8 @@ fn save_trails(brings_help: Bool) {
 }
 
 fn save_fresh_start() {
-  (played, cleared) = (@number, @board)
-  @saved.change(it => it.start_over(played, cleared))
+  (played, parcel) = (@number, @board.parcel)
+  @saved.change(it => it.start_over(played, parcel))
 }
 
 // This and `back_up_to` are steps of one move, which goes on until `end_lead`.

@@ -116,7 +116,7 @@ fn interrupt(player: Player, interruption: Interruption) {
 
 fn expect_shown_and_saved(player: Player, bare_count: Int) {
   expect player.tally()[1] == "{bare_count}"
-  expect player.saved().restore(1, player.solution).bare_count() == bare_count
+  expect player.saved().restore(1, player.solution.parcel).bare_count() == bare_count
 }
 
 test "whatever else happens, each move is shown, is saved and can be undone" {

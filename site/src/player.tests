@@ -122,7 +122,7 @@ pub fn Player.saved(self) -> Progress {
   json.decode<Progress>(@saved_text() else return Progress())
 }
 
-pub fn Player.saved_board(self) -> Board { @saved().restore(@saved().current, @solution) }
+pub fn Player.saved_board(self) -> Board { @saved().restore(@saved().current, @solution.parcel) }
 
 pub fn Player.reload(edit self) {
   @tab.reload()

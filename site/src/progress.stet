@@ -3,6 +3,7 @@ import json { Json }
 import ./making/recipes { ParcelNumber }
 import ./rules/board { Board }
 import ./rules/grid { Square }
+import ./rules/parcel { Parcel }
 import ./rules/shape { Shape }
 
 pub table Mark | label: Str {
@@ -14,14 +15,17 @@ pub table Mark | label: Str {
 
 pub Mark is Json
 
+// A square's four borders are numbered in the order of its neighbors.
+type BorderNumber = Int where 0 <= it <= 3
+
 // A trail is saved as the border that it leaves each square by.
-type Border = Int where 0 <= it <= 3
+type SavedTrail = List<BorderNumber>
 
 // Trails that were helped bring their help back with them, so neither Undo nor Put back can pass
 // them off as unaided.
 pub data Position { board: Board, is_helped: Bool }
 
-pub type SavedPosition { trails: List<List<Border>>, is_helped: Bool }
+pub type SavedPosition { trails: List<SavedTrail>, is_helped: Bool }
 
 pub SavedPosition is Json
 
@@ -30,7 +34,7 @@ pub SavedPosition is Json
 pub type Entry {
   mark: Mark = :waiting,
   unaided: Mark = :waiting,
-  trails: List<List<Border>> = [],
+  trails: List<SavedTrail> = [],
   is_helped: Bool? = none,
   best: SavedPosition? = none,
 }
@@ -83,8 +87,8 @@ fn salvage(text: Str) -> Progress? {
   Progress { current: saved.at("current").decode<ParcelNumber>() catch _ { 1 }, entries }
 }
 
-fn salvage_trails(saved: json.Node) -> List<List<Border>>? {
-  (try saved.as_list()).map(trail => trail.decode<List<Border>>() catch _ { [] })
+fn salvage_trails(saved: json.Node) -> List<SavedTrail>? {
+  (try saved.as_list()).map(trail => trail.decode<SavedTrail>() catch _ { [] })
 }
 
 pub proof fn reads_back_from_json(progress: Progress) {
@@ -133,16 +137,15 @@ pub fn Progress.is_helped(self, number: Int) -> Bool {
   entry.is_helped else entry.trails.any(trail => not trail.is_empty())
 }
 
-// An earlier save has no `best`, but its trails may solve the parcel. Any board on this parcel will
-// do for `solution`.
-pub fn Progress.best_delivery(self, number: Int, solution: Board) -> Position? {
+// An earlier save has no `best`, but its trails may solve the parcel.
+pub fn Progress.best_delivery(self, number: Int, parcel: Parcel) -> Position? {
   claim if result is some(best) {
-    best.board.is_solved() and identical(best.board.parcel, solution.parcel)
+    best.board.is_solved() and identical(best.board.parcel, parcel)
   }
 
   // In an earlier save, the trails are the best delivery if they solve the parcel, or there's none.
   claim every played: Board {
-    if identical(played.parcel, solution.parcel)
+    if identical(played.parcel, parcel)
         and @entries.get(number) is some(entry)
         and entry.best is none
         and traces_all(entry.trails, played) {
@@ -150,24 +153,12 @@ pub fn Progress.best_delivery(self, number: Int, solution: Board) -> Position? {
     }
   }
 
-  (entry, bare) = (try @entries.get(number), solution.cleared())
-  if entry.best is some(best) and delivery(best.trails, best.is_helped, bare) is some(found) {
+  entry = try @entries.get(number)
+  if entry.best is some(best) and delivery(best.trails, best.is_helped, parcel) is some(found) {
     return found
   }
 
-  delivery(entry.trails, @is_helped(number), bare)
-}
-
-// The claims below read the best delivery with the board that they have, and the page with another.
-pub proof fn any_board_finds_the_best(progress: Progress, number: Int, one: Board, other: Board) {
-  require identical(one.parcel, other.parcel)
-  claim if progress.best_delivery(number, one) returns found {
-    if progress.best_delivery(number, other) returns again { identical(found, again) }
-  }
-
-  prove if one.cleared() returns bare {
-    if other.cleared() returns again { identical(bare, again) }
-  }
+  delivery(entry.trails, @is_helped(number), parcel)
 }
 
 // A best delivery is neither lost, nor replaced by one that leaves more squares bare.
@@ -182,8 +173,8 @@ spec fn bare_squares(board: Board) -> Int {
 }
 
 // This is none unless the trails solve the parcel, which damaged ones may not.
-fn delivery(trails: [List<Border>], is_helped: Bool, bare: Board) -> Position? {
-  board = retraced(trails, bare)
+fn delivery(trails: [SavedTrail], is_helped: Bool, parcel: Parcel) -> Position? {
+  board = retraced(trails, parcel)
   if board.is_solved() { Position { board, is_helped } } else { none }
 }
 
@@ -218,20 +209,16 @@ pub fn Progress.record(edit self, number: Int, board: Board, brings_help: Bool =
   }
 
   // The trails come back just as they are now.
-  claim every solution: Board {
-    if @restore(number, solution) returns restored {
-      if identical(solution.parcel, board.parcel) { restored.trails == board.trails }
-    }
-  }
+  claim if @restore(number, board.parcel) returns restored { restored.trails == board.trails }
 
-  claim if (old self).best_delivery(number, board) returns was {
-    if @best_delivery(number, board) returns now { keeps_best(was, now) }
+  claim if (old self).best_delivery(number, board.parcel) returns was {
+    if @best_delivery(number, board.parcel) returns now { keeps_best(was, now) }
   }
 
   // Trails that solve the parcel become its best delivery, unless that leaves fewer squares bare.
   // They're kept as helped if the parcel is, unless the same trails were already there unaided.
-  claim if (old self).best_delivery(number, board) returns was {
-    if @best_delivery(number, board) returns now {
+  claim if (old self).best_delivery(number, board.parcel) returns was {
+    if @best_delivery(number, board.parcel) returns now {
       if not board.is_solved()
           or (was is some(best) and bare_squares(best.board) < bare_squares(board)) {
         identical(now, was)
@@ -253,7 +240,7 @@ pub fn Progress.record(edit self, number: Int, board: Board, brings_help: Bool =
 
   (now, unaided) = (mark_for(board), @unaided(number))
   is_helped = brings_help or @is_helped(number)
-  best = best_after(@best_delivery(number, board), Position { board, is_helped })
+  best = best_after(@best_delivery(number, board.parcel), Position { board, is_helped })
   @entries[number] = Entry {
     mark: @mark(number).after(now),
     unaided: if now.is_earned() and not is_helped { unaided.after(now) } else { unaided },
@@ -264,10 +251,10 @@ pub fn Progress.record(edit self, number: Int, board: Board, brings_help: Bool =
 }
 
 // The help goes together with every step that it may have led to.
-pub fn Progress.start_over(edit self, number: Int, board: Board) {
+pub fn Progress.start_over(edit self, number: Int, parcel: Parcel) {
   claim not @is_helped(number)
-  claim every solution: Board {
-    if @restore(number, solution) returns restored {
+  claim every any_parcel: Parcel {
+    if @restore(number, any_parcel) returns restored {
       every trail in restored.trails { trail.size == 1 }
     }
   }
@@ -275,8 +262,8 @@ pub fn Progress.start_over(edit self, number: Int, board: Board) {
   claim @mark(number)
     == if (old self).mark(number).is_earned() { (old self).mark(number) } else { Mark.waiting }
   claim @unaided(number) == (old self).unaided(number)
-  claim if (old self).best_delivery(number, board) returns some(was) {
-    if @best_delivery(number, board) returns now { identical(now, some(was)) }
+  claim if (old self).best_delivery(number, parcel) returns some(was) {
+    if @best_delivery(number, parcel) returns now { identical(now, some(was)) }
   }
 
   claim every other: Int {
@@ -288,7 +275,7 @@ pub fn Progress.start_over(edit self, number: Int, board: Board) {
     unaided: @unaided(number),
     trails: [],
     is_helped: false,
-    best: @best_delivery(number, board)?.saved(),
+    best: @best_delivery(number, parcel)?.saved(),
   }
 }
 
@@ -298,63 +285,63 @@ fn Mark.after(self, now: Mark) -> Mark {
 }
 
 // Whether crossing these borders, one after another, leads along the whole trail.
-spec fn traces(borders: [Border], shape: Shape, trail: [Square]) -> Bool {
+spec fn traces(borders: [BorderNumber], shape: Shape, trail: [Square]) -> Bool {
   borders.size == trail.size - 1 and every i, border in borders {
     shape.neighbors(trail[i]) returns _ and shape.neighbors(trail[i]).get(border) == trail[i + 1]
   }
 }
 
-spec fn traces_all(saved: [List<Border>], board: Board) -> Bool {
+spec fn traces_all(saved: [SavedTrail], board: Board) -> Bool {
   saved.size == board.trails.size
     and every snail, borders in saved { traces(borders, board.parcel.shape, board.trails[snail]) }
 }
 
-fn borders_crossed(board: Board) -> List<List<Border>> {
+fn borders_crossed(board: Board) -> List<SavedTrail> {
   claim traces_all(result, board)
 
   board.trails.map(trail => List.filled_by(trail.size - 1, i => {
-    Border(
+    BorderNumber(
       board.parcel.shape.neighbors(trail[i]).find(trail[i + 1]) else panic("trails don't jump")
     )
   }))
 }
 
-pub fn Progress.restore(self, number: Int, solution: Board) -> Board {
-  claim identical(result.parcel, solution.parcel)
+pub fn Progress.restore(self, number: Int, parcel: Parcel) -> Board {
+  claim identical(result.parcel, parcel)
   claim if @entries.get(number)?.trails.is_empty() != false {
     every trail in result.trails { trail.size == 1 }
   }
 
   // If what's saved is some board's trails on this parcel, they all come back whole.
   claim every played: Board {
-    if identical(played.parcel, solution.parcel)
+    if identical(played.parcel, parcel)
         and @entries.get(number) is some(entry)
         and traces_all(entry.trails, played) {
       result.trails == played.trails
     }
   }
 
-  entry = @entries.get(number) else return solution.cleared()
-  retraced(entry.trails, solution)
+  entry = @entries.get(number) else return retraced([], parcel)
+  retraced(entry.trails, parcel)
 }
 
-fn retraced(saved: [List<Border>], solution: Board) -> Board {
-  claim identical(result.parcel, solution.parcel)
+fn retraced(saved: [SavedTrail], parcel: Parcel) -> Board {
+  claim identical(result.parcel, parcel)
   claim if saved.is_empty() {
     every trail in result.trails { trail.size == 1 }
   }
 
   claim every played: Board {
-    if identical(played.parcel, solution.parcel) and traces_all(saved, played) {
+    if identical(played.parcel, parcel) and traces_all(saved, played) {
       result.trails == played.trails
     }
   }
 
-  var board = solution.cleared()
+  var board = Board.start(parcel) else panic("the snails have nowhere to start")
   for snail in 0..min(board.trails.size, saved.size) {
     invariant every later in snail..board.trails.size { board.trails[later].size == 1 }
     invariant every played: Board {
-      if identical(played.parcel, solution.parcel) and traces_all(saved, played) {
+      if identical(played.parcel, parcel) and traces_all(saved, played) {
         every done in 0..snail { board.trails[done] == played.trails[done] }
       }
     }
@@ -366,7 +353,7 @@ fn retraced(saved: [List<Border>], solution: Board) -> Board {
 }
 
 // The saved steps are taken again by the rules, so a damaged trail just stops short.
-fn retrace(edit board: Board, snail: Int, borders: [Border]) {
+fn retrace(edit board: Board, snail: Int, borders: [BorderNumber]) {
   require 0 <= snail < board.trails.size and board.trails[snail].size == 1
   claim board.is_same_apart_from(snail, old board)
   claim every played: Board {

@@ -7,16 +7,16 @@ test "trails read back as they were saved, and starting over keeps the postmark"
   solution = Puzzle.numbered(8).solution
   var progress = Progress {}
   progress.record(8, solution)
-  expect json.decode<Progress>(json.encode(progress)).restore(8, solution) == solution
+  expect json.decode<Progress>(json.encode(progress)).restore(8, solution.parcel) == solution
   progress.record(8, solution.cleared())
-  expect progress.restore(8, solution) == solution.cleared()
+  expect progress.restore(8, solution.parcel) == solution.cleared()
   expect progress.mark(8) == :first_class and progress.mark(7) == :waiting
 }
 
 test "a saved trail that breaks a rule stops there, and one with no snail is ignored" {
   var progress = Progress {}
   progress.entries[1] = Entry { trails: [[0, 0, 1], [3], [0]] }
-  expect progress.restore(1, letter()).trails == [[front(0, 2), front(1, 2)], [front(0, 0)]]
+  expect progress.restore(1, letter().parcel).trails == [[front(0, 2), front(1, 2)], [front(0, 0)]]
 }
 
 test "a postmark can rise from delivered to first class, and is for that parcel alone" {
@@ -48,7 +48,9 @@ test "several parcels each keep their own latest trails, from one visit to the n
     var progress = json.decode<Progress>(saved)
     progress.record(played, boards[played])
     saved = json.encode(progress)
-    for number, board in boards { expect progress.restore(number, solutions[number]) == board }
+    for number, board in boards {
+      expect progress.restore(number, solutions[number].parcel) == board
+    }
   }
 }
 
@@ -113,8 +115,9 @@ test "a postmark is unaided only if there has been no help since the parcel was 
   for board in [solution.cleared(), solution] { progress.record(1, board) }
   expect (progress.mark(1), progress.unaided(1)) == (:first_class, :delivered)
   expect progress.is_helped(1) and not progress.is_helped(2)
-  progress.start_over(1, solution)
-  expect progress.restore(1, solution) == solution.cleared() and progress.mark(1) == :first_class
+  progress.start_over(1, solution.parcel)
+  expect progress.restore(1, solution.parcel) == solution.cleared()
+    and progress.mark(1) == :first_class
   for board in [solution, hasty] { progress.record(1, board) }
   expect progress.unaided(1) == :first_class and progress.unaided(2) == :waiting
 }
@@ -153,16 +156,16 @@ test "the best delivery is the latest of those that left fewest squares bare" {
       match rng.below(3) {
         0 => progress.record(1, deliveries[rng.below(4)], brings_help: brings_help)
         1 => progress.record(1, muddled(bare, rng.below(40), edit rng), brings_help: brings_help)
-        else => progress.start_over(1, bare)
+        else => progress.start_over(1, bare.parcel)
       }
 
       progress = json.decode<Progress>(json.encode(progress))
-      board = progress.restore(1, bare)
+      board = progress.restore(1, bare.parcel)
       if board.is_solved() { made.push(board) }
       fewest = made.map(one => one.bare_count()).min()
-      expect progress.best_delivery(1, bare)?.board
+      expect progress.best_delivery(1, bare.parcel)?.board
         == made.last_where(one => one.bare_count() == fewest)
-      expect progress.best_delivery(2, bare) is none
+      expect progress.best_delivery(2, bare.parcel) is none
     }
   }
 }
@@ -177,8 +180,8 @@ test "a best delivery is helped unless those very trails were delivered unaided"
     (tied, true, true),
   ] {
     progress.record(1, board, brings_help: brings_help)
-    progress.start_over(1, board)
-    expect progress.best_delivery(1, board) == Position { board, is_helped }
+    progress.start_over(1, board.parcel)
+    expect progress.best_delivery(1, board.parcel) == Position { board, is_helped }
   }
 }
 
@@ -190,21 +193,21 @@ test "an earlier save's solved trails outlast the next move, with any help that 
     \{"entries":[[1,\{"mark":"delivered","trails":{trails}{help}}]]}
     """)
   best = Position { board: short, is_helped }
-  expect progress.best_delivery(1, short) == best
+  expect progress.best_delivery(1, short.parcel) == best
   if each(true, false) {
-    progress.start_over(1, short)
+    progress.start_over(1, short.parcel)
   } else {
     progress.record(1, short.cleared(), brings_help: true)
   }
 
-  expect progress.best_delivery(1, short) == best
+  expect progress.best_delivery(1, short.parcel) == best
 }
 
 test "a best delivery outlasts damage elsewhere, and is none if it no longer solves the parcel" {
   short = short_delivery()
   var progress = Progress()
   progress.record(1, short)
-  progress.start_over(1, short)
+  progress.start_over(1, short.parcel)
   for (part, junk, is_helped) in [
     (`"delivered"`, `"express"`, some(false)),
     (`[2,2]],"is_helped":false`, `[2,2]],"is_helped":null`, some(true)),
@@ -212,7 +215,7 @@ test "a best delivery outlasts damage elsewhere, and is none if it no longer sol
     ("[2,2]]", "[2]]", none),
   ] {
     found = Progress.from_json(json.encode(progress).replace(part, junk)) else panic("it's JSON")
-    expect found.best_delivery(1, short)
+    expect found.best_delivery(1, short.parcel)
       == is_helped.map(flag => Position { board: short, is_helped: flag })
   }
 }

@@ -41,6 +41,15 @@ pub type Refusal = already_home | too_far | taut_string | address | trail | wron
 
 // Returns none unless each snail starts on an open square of its own.
 pub fn Board.start(take parcel: Parcel) -> Board? {
+  claim if result is some(bare) {
+    identical(bare.parcel, old parcel) and every trail in bare.trails { trail.size == 1 }
+  }
+
+  // Any parcel that has been played can be started again.
+  claim every played: Board {
+    if identical(played.parcel, old parcel) { result is not none }
+  }
+
   var trails = List<List<Square>>()
   for snail in parcel.snails {
     if not parcel.is_open(snail.start) or trails.any(trail => trail.has(snail.start)) {
