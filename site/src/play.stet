@@ -96,7 +96,9 @@ fn load_trails() {
 // until it ends, so the save is compared with the board that it began on.
 fn follow_other_tab() {
   last_saved = @before_move else @board
-  if @progress.restore(@number, @puzzle.solution.parcel).trails != last_saved.trails { load_trails() }
+  if @progress.restore(@number, @puzzle.solution.parcel).trails != last_saved.trails {
+    load_trails()
+  }
 }
 
 // A tab that was frozen may have missed a save. If so, this runs `follow_other_tab` at once.
