@@ -19,6 +19,7 @@ h2, h3 { font-family: var(--font-heading) }
 
 .game {
   --remark-size: 1.15rem;
+  --remark-height: 2.6em;
 
   display: grid;
   grid-template: "header header" auto "panel stage" minmax(0, 1fr) / 18rem minmax(0, 1fr);
@@ -65,14 +66,17 @@ h1 {
 canvas { width: 100%; height: 100%; touch-action: none; cursor: grab }
 canvas:active { cursor: grabbing }
 
-/* Its height is fixed, or a longer remark would resize the canvas in the middle of a drag. */
+/* Its height is fixed, or a longer remark would resize the canvas in the middle of a drag. Each layout
+   below gives its size and height, and the cap shrinks the words on a stage that's too narrow for them. */
 .remark {
+  --remark-cap: 4.7cqi;
+
   display: grid;
   place-content: center;
-  height: 2.6em;
+  height: var(--remark-height);
   margin: 0;
   padding: 0 0.75rem;
-  font: italic min(var(--remark-size), 4.7cqi) / 1.2 var(--font-heading);
+  font: italic min(var(--remark-size), var(--remark-cap)) / 1.2 var(--font-heading);
   text-align: center;
 }
 
@@ -292,8 +296,114 @@ dialog h2 { margin: 0 auto 0 0; font-size: 1.5rem }
   &[aria-current=true] { box-shadow: 0 0 0 2px #b99c6a }
 }
 
-/* Small windows. A larger font needs more room, so most of these limits grow with it. */
+/* Small windows
 
+   The rules above are for a wide window. Two things change from there, each in its own section, and the
+   order of those two sections doesn't matter. A limit in em or rem grows with the browser's font.
+
+   The page goes by the window:
+     Medium     Only the remark changes.
+     Compact    The docket is small, and its list has stamps without names. It's always one of these:
+       Upright    The docket is under the stage, as on a phone.
+       Sideways   The header and the docket are beside the stage, which has the window's whole height.
+       Tiny       This is added to either of them, in a window that's smaller than any phone.
+
+   The toolbar goes by the stage, whichever of those gave it its width:
+     Stacked    Each label is under its icon.
+     Two rows   The stacked buttons take two rows. */
+
+/* The page. Compact has to come after Medium, since it replaces the remark's size. */
+
+/* Medium. Beside the docket, the stage is 47rem at most. The longest remark takes over 40rem, so it's
+   made smaller, and given more height to wrap in. */
+@media (max-width: 65em) {
+  .game { --remark-size: 0.98rem; --remark-height: 3.1em }
+}
+
+/* Compact. Upright, that's a phone or a tablet, up to 820px wide. Sideways, it's a window that's too low
+   for the header and eight named snails, which need 520px, or 26em once the font is over 20px. Or it's
+   under 36em wide, where a docket of 18rem would take more than half. */
+@media (orientation: portrait) and (max-width: 820px),
+  (orientation: landscape) and ((max-height: max(520px, 26em)) or (max-width: 36em)) {
+
+  /* `--unit` stands in for rem. It follows a font of over 16px only as far as `--room`, which Upright and
+     Sideways set, so that there's still space for the parcel. Gaps don't grow at all, and so are in
+     pixels: 9.6px and 3.2px are 0.6rem and 0.2rem at the usual font. */
+  .game, .panel hgroup, .tally { --unit: min(1rem, max(16px, var(--room))) }
+
+  .game > header button, .receipt button {
+    min-height: min(var(--control-height), 2.75 * var(--unit));
+    font-size: min(1em, var(--unit));
+  }
+
+  .panel h2, .tally dd { font-size: calc(1.1 * var(--unit)); line-height: 1.3 }
+  .panel hgroup p, .tally dt { font-size: calc(0.6 * var(--unit)); letter-spacing: 0.04em }
+  .helped { font-size: 1.2em }
+
+  .roster { grid-column: 1 / -1; display: flex; justify-content: center; max-height: none; margin-inline: -8px }
+  .roster li { flex: 0 1 calc(3.2 * var(--unit)); min-width: 0 }
+  .snail { padding: 3.2px }
+  .snail > svg { width: 100%; height: auto }
+  .snail :is(b, small) { display: none }
+  .sign { left: auto; right: 0 }
+
+  .receipt { grid-column: 1 / -1; gap: 8px 12px; padding: 9.6px 12px }
+  .receipt q { grid-area: 1 / 2; font-size: var(--unit) }
+  .receipt button { grid-column: 2; padding-inline: 4px }
+  .gift { justify-self: center; font-size: calc(2.6 * var(--unit)) }
+  .postmark { font-size: calc(0.7 * var(--unit)) }
+
+  /* Upright. The docket takes its height from the parcel's, so the room goes by the window's height. The
+     remark keeps Medium's height. */
+  @media (orientation: portrait) {
+    .game {
+      --room: 3vh;
+      --remark-size: calc(0.98 * var(--unit));
+
+      grid-template: "header" auto "stage" minmax(0, 1fr) "panel" auto / minmax(0, 1fr);
+    }
+
+    .game > header { gap: 0; padding-inline: 12px 4px }
+    .game > header button { padding-inline: 9.6px }
+    h1 { font-size: min(5.2vw, 1.5rem) }
+
+    .panel { display: grid; grid-template-columns: 1fr auto; gap: 8px; padding: 9.6px 12px }
+    .tally { grid-area: 1 / 2; gap: 12px; padding: 0; border: 0; text-align: right }
+
+    /* These share a row, so their room goes by its width. If "Helped" wrapped, the first nudge would move
+       its own button. */
+    .panel hgroup, .tally { --room: 4.4vw }
+  }
+
+  /* Sideways. The docket has to fit both ways, and the remark gives the parcel all but its two lines. */
+  @media (orientation: landscape) {
+    .game {
+      --room: min(2.8vw, 5vh);
+      --remark-size: calc(0.85 * var(--unit));
+      --remark-height: 2.4em;
+
+      grid-template: "header stage" auto "panel stage" minmax(0, 1fr) / min(17 * var(--unit), 55%) minmax(0, 1fr);
+    }
+
+    .game > header { gap: 0; padding-inline: 12px 0 }
+    .game > header :is(h1 svg, span) { display: none }
+    .game > header button { padding-inline: 8px }
+    h1 { font-size: var(--unit); white-space: normal }
+    .panel { gap: 8px; padding: 12px }
+  }
+
+  /* Tiny, as a desktop's window is at 400% zoom. The docket scrolls, so its button comes before the thanks.
+     This has to come after Compact's own rules for the receipt, which it replaces. */
+  @media (max-width: 540px) and (max-height: 500px) {
+    .receipt button { grid-area: 1 / 1 / 2 / -1 }
+    .receipt q { grid-area: 3 / 1 / 4 / -1 }
+    @media (orientation: portrait) { .panel { max-height: 40dvh } }
+  }
+}
+
+/* The toolbar. Two rows has to come after Stacked, which it builds on. */
+
+/* Stacked. Eight buttons with their labels beside them take about 52rem, and more in a wider typeface. */
 @container stage (max-width: 57rem) {
   .tools { gap: 0.2rem; padding: 0 0.25rem 0.5rem }
 
@@ -316,84 +426,14 @@ dialog h2 { margin: 0 auto 0 0; font-size: 1.5rem }
   .tool svg { width: 1.1rem; height: 1.1rem }
 }
 
-@media (max-width: 65em) {
-  .game { --remark-size: 0.98rem }
-  .remark { height: 3.1em }
-}
-
-/* On a phone, `--unit` is as much of a larger font as leaves room for the parcel. */
-@media (max-width: 820px) and (orientation: portrait) {
-  .game {
-    --unit: min(1rem, max(16px, 3vh));
-    --remark-size: calc(0.98 * var(--unit));
-
-    grid-template: "header" auto "stage" minmax(0, 1fr) "panel" auto / minmax(0, 1fr);
-  }
-
-  .game > header { gap: 0; padding-inline: 12px 4px }
-  .game > header button { padding-inline: 9.6px }
-  h1 { font-size: min(5.2vw, 1.5rem) }
-
-  .panel { display: grid; grid-template-columns: 1fr auto; gap: 8px; padding: 9.6px 12px }
-  .tally { grid-area: 1 / 2; gap: 12px; padding: 0; border: 0; text-align: right }
-
-  /* These share a row. If "Helped" wrapped, the first nudge would move its own button. */
-  .panel hgroup, .tally { --unit: min(1rem, max(16px, 4.4vw)) }
-}
-
-@media (orientation: landscape) and ((max-height: max(520px, 26em)) or (max-width: 36em)) {
-  .game {
-    --unit: min(1rem, max(16px, min(2.8vw, 5vh)));
-    --remark-size: calc(0.85 * var(--unit));
-
-    grid-template: "header stage" auto "panel stage" minmax(0, 1fr) / min(17 * var(--unit), 55%) minmax(0, 1fr);
-  }
-
-  .game > header { gap: 0; padding-inline: 12px 0 }
-  .game > header :is(h1 svg, span) { display: none }
-  .game > header button { padding-inline: 8px }
-  h1 { font-size: var(--unit); white-space: normal }
-  .panel { gap: 8px; padding: 12px }
-  .remark { height: 2.4em }
-}
-
-@media (max-width: 820px) and (orientation: portrait),
-  (orientation: landscape) and ((max-height: max(520px, 26em)) or (max-width: 36em)) {
-  .game > header button, .receipt button {
-    min-height: min(var(--control-height), 2.75 * var(--unit));
-    font-size: min(1em, var(--unit));
-  }
-
-  .panel h2, .tally dd { font-size: calc(1.1 * var(--unit)); line-height: 1.3 }
-  .panel hgroup p, .tally dt { font-size: calc(0.6 * var(--unit)); letter-spacing: 0.04em }
-  .helped { font-size: 1.2em }
-
-  .roster { grid-column: 1 / -1; display: flex; justify-content: center; max-height: none; margin-inline: -8px }
-  .roster li { flex: 0 1 calc(3.2 * var(--unit)); min-width: 0 }
-  .snail { padding: 3.2px }
-  .snail > svg { width: 100%; height: auto }
-  .snail :is(b, small) { display: none }
-  .sign { left: auto; right: 0 }
-
-  .receipt { grid-column: 1 / -1; gap: 8px 12px; padding: 9.6px 12px }
-  .receipt q { grid-area: 1 / 2; font-size: var(--unit) }
-  .receipt button { grid-column: 2; padding-inline: 4px }
-  .gift { justify-self: center; font-size: calc(2.6 * var(--unit)) }
-  .postmark { font-size: calc(0.7 * var(--unit)) }
-}
-
-/* This is smaller than any phone. The docket scrolls, so its button comes before the thanks. */
-@media (max-width: 540px) and (max-height: 500px) {
-  .receipt button { grid-area: 1 / 1 / 2 / -1 }
-  .receipt q { grid-area: 3 / 1 / 4 / -1 }
-  @media (orientation: portrait) { .panel { max-height: 40dvh } }
-}
-
-/* Eight buttons no longer fit in a row. Seven take two rows as well, so the canvas keeps its size. */
+/* Two rows. Eight stacked buttons would each have about 2rem, which is too little for their labels. Seven
+   take two rows as well, so the canvas keeps its size. */
 @container stage (max-width: 18rem) {
   .tools { flex-wrap: wrap }
   .tool { flex: 0 1 calc(25% - 0.2rem); height: 2.5rem; font-size: min(0.68rem, 4.8cqi); white-space: nowrap }
-  .remark { height: 3.7em; font-size: min(var(--remark-size), 6cqi) }
+
+  /* The remark gets three lines. This is set on the remark itself, so it wins over any page's setting. */
+  .remark { --remark-height: 3.7em; --remark-cap: 6cqi }
 }
 
 /* High contrast */
